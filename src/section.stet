@@ -1,0 +1,126 @@
+// A library's hash section, laid out as .gnu.hash is in a little-endian 64-bit ELF file:
+//
+//   16 bytes  the number of buckets, the first hashed symbol, the filter's words, and its shift
+//   filter    8 bytes for each word
+//   buckets   4 bytes each: the number of the first symbol in that bucket, or 0 if it's empty
+//   hashes    4 bytes for each symbol, in order of their buckets. The lowest bit of each is
+//             replaced by a mark that's 1 for the last symbol of a bucket
+//
+// Symbols are numbered from 1, since ELF reserves 0.
+import ./filter { Filter, shift_for }
+import ./names { Name }
+import ./sizes { BucketCount, Sizes, max_buckets }
+
+const first_symbol = 1
+
+pub type Section {
+  pub readonly filter: Filter,
+  pub readonly buckets: List<u32>,
+  pub readonly hashes: List<u32>,
+  pub readonly symbols: List<Name>,
+}
+  claim 1 <= @buckets.size <= max_buckets and @hashes.size == @symbols.size
+  claim every name in @symbols { @filter.may_contain(name.hash) }
+  claim every at, name in @symbols { is_alike(@hashes[at], name.hash) }
+
+  // A walk from the start of a symbol's bucket reaches that symbol.
+  claim every at, name in @symbols {
+    start = Int(@buckets[bucket_of(name.hash, @buckets.size)]) - first_symbol
+    0 <= start <= at and every before in start..at { not ends_bucket(@hashes[before]) }
+  }
+
+// The comparisons that a loader makes: with a filter's word, a stored hash, or a symbol's name.
+pub data Cost { filters: Int = 0, hashes: Int = 0, names: Int = 0 }
+
+pub fn Cost.total(self) -> Int { @filters + @hashes + @names }
+
+pub fn Cost.add(edit self, more: Cost) {
+  @filters += more.filters
+  @hashes += more.hashes
+  @names += more.names
+}
+
+pub type Outcome = rejected | absent | found
+
+pub fn Section.new(exports: [Name], sizes: Sizes) -> Section {
+  claim every name: Name { result.symbols.has(name) == exports.has(name) }
+
+  var symbols = copy exports
+  symbols.sort_by_int(name => bucket_of(name.hash, sizes.buckets))
+
+  homes = symbols.map(name => bucket_of(name.hash, sizes.buckets))
+  hashes = List.filled_by(symbols.size, at => {
+    with_mark(symbols[at].hash, at + 1 == homes.size or homes[at + 1] != homes[at])
+  })
+
+  Section {
+    filter: Filter.new(exports, sizes.order),
+    buckets: first_symbols(homes, sizes.buckets),
+    hashes,
+    symbols,
+  }
+}
+
+// Makes the table of buckets, given the bucket of each symbol.
+fn first_symbols(homes: [Size], count: BucketCount) -> List<u32> {
+  claim result.size == count
+  claim every at, home in homes {
+    start = Int(result[home]) - first_symbol
+    0 <= start <= at and homes[start] == home
+  }
+
+  var buckets = List.filled(count, u32(0))
+  for at, home in reverse homes { buckets[home] = u32(at + first_symbol) }
+
+  buckets
+}
+
+// Looks for a name as the loader does, and adds the comparisons that it makes to `cost`.
+pub inline fn Section.search(self, name: Name, edit cost: Cost) -> Outcome {
+  claim (result is :found) == @symbols.has(name)
+
+  cost.filters += 1
+  if @filter.may_contain(name.hash) { @search_bucket(name, edit cost) } else { :rejected }
+}
+
+fn Section.search_bucket(self, name: Name, edit cost: Cost) -> Outcome {
+  claim (result is :found) == @symbols.has(name)
+
+  first = @buckets[bucket_of(name.hash, @buckets.size)]
+  if first == 0 { return :absent }
+
+  var at = Int(first) - first_symbol
+  loop {
+    cost.hashes += 1
+    if is_alike(@hashes[at], name.hash) {
+      cost.names += 1
+      if @symbols[at] == name { return :found }
+    }
+
+    if ends_bucket(@hashes[at]) { return :absent }
+    at += 1
+  }
+}
+
+pub fn Section.encode(self) -> List<u8> {
+  var bytes = List<u8>()
+  for field in [@buckets.size, first_symbol, @filter.words.size, shift_for(@filter.order)] {
+    bytes.put_le32(u32(field))
+  }
+
+  for word in @filter.words { bytes.put_le64(word) }
+  for first in @buckets { bytes.put_le32(first) }
+  for hash in @hashes { bytes.put_le32(hash) }
+  bytes
+}
+
+pub fn bucket_of(hash: u32, buckets: BucketCount) -> Size { Int(hash % u32(buckets)) }
+
+pub fn ends_bucket(stored: u32) -> Bool { stored & 1 == 1 }
+
+fn with_mark(hash: u32, is_last: Bool) -> u32 {
+  if is_last { hash | 1 } else { hash & ~u32(1) }
+}
+
+// The mark took the lowest bit, so only the other 31 can be compared.
+fn is_alike(stored: u32, hash: u32) -> Bool { stored >> 1 == hash >> 1 }

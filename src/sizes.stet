@@ -1,0 +1,40 @@
+// The two sizes that decide a hash section's layout.
+import ./filter { Order, max_order }
+
+// A table of this many takes 64 MiB, and is 500 times the largest that GNU ld picks.
+pub const max_buckets = 1 << 24
+pub const header_bytes = 16
+
+pub type BucketCount = Int where 1 <= it <= max_buckets
+pub data Sizes { order: Order, buckets: BucketCount }
+
+// This is how a manifest gives them.
+pub Sizes is Shown {
+  fn text(self) -> Text { "words={@words()} buckets={@buckets}" }
+}
+
+pub fn Sizes.words(self) -> Int { 1 << @order }
+
+// The size of the section for a library with this many exports.
+pub fn Sizes.bytes(self, exports: Size) -> Int {
+  header_bytes + 8 * @words() + 4 * @buckets + 4 * exports
+}
+
+const linker_buckets = [
+  2, 3, 17, 37, 67, 97, 131, 197, 263, 521, 1031, 2053, 4099, 8209, 16411, 32771,
+]
+
+// The sizes that GNU ld picks on a 64-bit machine, which depend only on the number of exports.
+pub fn Sizes.from_linker(exports: Size) -> Sizes {
+  if exports == 0 { return Sizes { order: 0, buckets: 1 } }
+
+  // The filter has about 5 to 11 bits for each name. It doubles when the count reaches 1.5 times a
+  // power of two, which is when its second highest bit is set.
+  width = u64(exports).bit_width()
+  is_crowded = width >= 2 and (exports >> (width - 2)) & 1 == 1
+  bits_log2 = width + if is_crowded { 3 } else { 2 }
+  Sizes {
+    order: (bits_log2 - 6).clamp(0, max_order),
+    buckets: linker_buckets.last_where(count => count <= exports) else linker_buckets[0],
+  }
+}
