@@ -1,0 +1,194 @@
+// Reads the text that lists a distribution's libraries and programs. README.md gives its format.
+import ./filter { Order, max_order }
+import ./names { Name, Names }
+import ./sizes { BucketCount, Sizes, max_buckets }
+
+pub data Library { name: Text, exports: List<Name>, sizes: Sizes }
+
+// `order` has positions in the manifest's libraries. Neither list has repeats.
+pub data Program { name: Text, order: List<Size>, imports: List<Name> }
+
+pub data Manifest { names: Names, libraries: List<Library>, programs: List<Program> }
+
+pub data BadLine { number: Int, problem: Problem }
+
+pub type Problem =
+  | not_utf8
+  | control_character
+  | unknown_keyword(Text)
+  | needs_one_name(Text)
+  | declared_twice(Text)
+  | outside_library(Text)
+  | outside_program(Text)
+  | unknown_library(Text)
+  | bad_sizes
+  | bad_words
+  | bad_buckets
+  | sizes_twice
+  | too_many_names
+
+pub BadLine is Shown {
+  fn text(self) -> Text {
+    message = match @problem {
+      :not_utf8 => "it isn't UTF-8"
+      :control_character => "a name has a control character"
+      :unknown_keyword(word) =>
+        "expected library, exports, sizes, program, needs or imports, but found {word}"
+      :needs_one_name(keyword) => "{keyword} takes exactly one name"
+      :declared_twice(what) => "{what} is declared twice"
+      :outside_library(keyword) => "{keyword} belongs under a library"
+      :outside_program(keyword) => "{keyword} belongs under a program"
+      :unknown_library(name) => "there's no library named {name}"
+      :bad_sizes => "expected sizes words=N buckets=N"
+      :bad_words => "words has to be a power of two from 1 to {1 << max_order}"
+      :bad_buckets => "buckets has to be from 1 to {max_buckets}"
+      :sizes_twice => "this library already has sizes"
+      :too_many_names => "there are more names than ELF can number"
+    }
+
+    "line {@number}: {message}"
+  }
+}
+
+pub fn parse(input: [u8]) -> Manifest fails BadLine {
+  var parser = Parser { names: Names.new() }, number = 0, words = List<Str>()
+  for bytes in (input.strip_prefix("\u{feff}") else input).split('\n') {
+    number += 1
+    line = bytes.utf8() else fail BadLine { number, problem: :not_utf8 }
+    words.clear()
+    for word in line.words() {
+      if word.starts_with("#") { break }
+      words.push(word)
+    }
+
+    if words.is_empty() { continue }
+    parser.read_line(number, words[0], words[1..]) catch problem {
+      fail BadLine { number, problem }
+    }
+  }
+
+  parser.finish()
+}
+
+type Block = nothing_yet | library | program
+type LibraryDraft { exports: List<Name> = [], sizes: Sizes? = none }
+type ProgramDraft { needs: List<Need> = [], imports: List<Name> = [] }
+
+// A library may be declared after a program that needs it, so these are resolved at the end.
+type Need { library: Text, line: Int }
+
+type Parser {
+  names: Names,
+  libraries: Map<Text, LibraryDraft> = Map(),
+  programs: Map<Text, ProgramDraft> = Map(),
+  block: Block = :nothing_yet,
+  block_name: Text = "",
+  block_line: Int = 0,
+  last_listed: List<Int> = [],  // For each name, the `block_line` of the last block that had it.
+}
+
+fn Parser.read_line(edit self, number: Int, keyword: Str, words: [Str]) fails Problem {
+  from words
+
+  match keyword {
+    "library" | "program" => {
+      [name] = words else fail Problem.needs_one_name(keyword)
+      check_printable(name)
+      @block = if keyword == "library" { :library } else { :program }
+      (@block_name, @block_line) = (name, number)
+      is_new = if @block is :library {
+        @libraries.put(name, LibraryDraft {}) is none
+      } else {
+        @programs.put(name, ProgramDraft {}) is none
+      }
+
+      if not is_new { fail Problem.declared_twice("{keyword} {name}") }
+    }
+    "exports" => {
+      listed = @new_in_block(words)
+      @library(keyword).exports.extend(listed)
+    }
+    "sizes" => {
+      edit library = @library(keyword)
+      if library.sizes is not none { fail Problem.sizes_twice }
+      library.sizes = parse_sizes(words)
+    }
+    "needs" => @program(keyword).needs.append(words.map(library => Need { library, line: number }))
+    "imports" => {
+      listed = @new_in_block(words)
+      @program(keyword).imports.extend(listed)
+    }
+    else => fail Problem.unknown_keyword(keyword)
+  }
+}
+
+fn Parser.library(edit self, keyword: Str) -> edit LibraryDraft fails Problem {
+  if @block is not :library { fail Problem.outside_library(keyword) }
+  @libraries.get(@block_name) else panic("a library is added when its block begins")
+}
+
+fn Parser.program(edit self, keyword: Str) -> edit ProgramDraft fails Problem {
+  if @block is not :program { fail Problem.outside_program(keyword) }
+  @programs.get(@block_name) else panic("a program is added when its block begins")
+}
+
+// Returns the names among these that the current block hasn't listed before.
+fn Parser.new_in_block(edit self, words: [Str]) -> List<Name> fails Problem {
+  from words
+
+  var listed = List<Name>()
+  for word in words {
+    name = @names.intern(word) else fail Problem.too_many_names
+    if name.id == @last_listed.size {
+      check_printable(word)
+      @last_listed.push(-1)
+    }
+
+    if replace(edit @last_listed[name.id], @block_line) != @block_line { listed.push(name) }
+  }
+
+  listed
+}
+
+fn Parser.finish(take self) -> Manifest fails BadLine {
+  var libraries = List<Library>(), positions = Map<Text, Size>()
+  for name, draft in take @libraries {
+    positions[name] = libraries.size
+    sizes = draft.sizes else Sizes.from_linker(draft.exports.size)
+    libraries.push(Library { name, exports: draft.exports, sizes })
+  }
+
+  var programs = List<Program>()
+  for name, draft in take @programs {
+    var order = Set<Size>()
+    for need in draft.needs {
+      position = positions.get(need.library)
+        else fail BadLine { number: need.line, problem: :unknown_library(need.library) }
+
+      order.add(position)
+    }
+
+    programs.push(Program { name, order: order.keys(), imports: draft.imports })
+  }
+
+  Manifest { names: take @names, libraries, programs }
+}
+
+fn parse_sizes(words: [Str]) -> Sizes fails Problem {
+  [first, second] = words else fail Problem.bad_sizes
+  word_digits = first.strip_prefix("words=") else fail Problem.bad_sizes
+  bucket_digits = second.strip_prefix("buckets=") else fail Problem.bad_sizes
+
+  word_count = word_digits.to_u64() else fail Problem.bad_words
+  if not word_count.is_power_of_two() { fail Problem.bad_words }
+  order = Order.of(word_count.trailing_zeros()) else fail Problem.bad_words
+  bucket_count = bucket_digits.parse_digits(10) else fail Problem.bad_buckets
+  Sizes { order, buckets: BucketCount.of(bucket_count) else fail Problem.bad_buckets }
+}
+
+// Reports print names as they are, so none may hold anything that would control a terminal.
+fn check_printable(name: Str) fails Problem {
+  for char in name.chars {
+    if char.is_unsafe_to_print() { fail Problem.control_character }
+  }
+}

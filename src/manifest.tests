@@ -1,0 +1,94 @@
+fn spellings(manifest: Manifest, listed: [Name]) -> Text {
+  listed.map(name => "{manifest.names.spelling(name)}").join(" ")
+}
+
+test "every part of the format" {
+  manifest = parse("""
+    # A program may come before its libraries.
+    program editor
+      needs libui libc
+      imports draw malloc  # and a comment
+
+      imports café a#b
+    library libc
+      exports malloc
+      sizes words=4 buckets=7
+      exports free
+    library libui
+    """)
+
+  [libc, libui] = manifest.libraries else panic("there are two libraries")
+  expect libc.name == "libc" and spellings(manifest, libc.exports) == "malloc free"
+  expect libc.sizes == Sizes { order: 2, buckets: 7 }
+  expect libui == Library { name: "libui", exports: [], sizes: Sizes.from_linker(0) }
+
+  [editor] = manifest.programs else panic("there's one program")
+  expect editor.name == "editor" and editor.order == [1, 0]
+  expect spellings(manifest, editor.imports) == "draw malloc café a#b"
+  expect editor.imports[1] == libc.exports[0]
+}
+
+test "a repeat counts once, where it's first listed" {
+  manifest = parse("""
+    library a
+      exports x y x
+      exports y z
+    library b
+      exports x
+    program a
+      needs b a b
+      needs a
+      imports y x y
+    """)
+
+  expect manifest.libraries.map(library => spellings(manifest, library.exports)) == ["x y z", "x"]
+  expect manifest.libraries[0].sizes == Sizes.from_linker(3)
+  expect manifest.programs[0].order == [1, 0]
+  expect spellings(manifest, manifest.programs[0].imports) == "y x"
+}
+
+test "a byte order mark, CR LF and tabs aren't part of a name" {
+  manifest = parse("\u{feff}library a\r\n\texports\tx\r\n")
+  expect manifest.libraries[0].name == "a"
+  expect spellings(manifest, manifest.libraries[0].exports) == "x"
+}
+
+fn complaint(input: [u8]) -> Text {
+  _ = parse(input) catch bad { return "{bad}" }
+  "none"
+}
+
+test complaint {
+  ""                                => "none"
+  concat(["\n", [0xff]])            => "line 2: it isn't UTF-8"
+  "library a\u{1b}[2J"              => "line 1: a name has a control character"
+  "library a\nexports b\u{0}"       => "line 2: a name has a control character"
+  "export a"                        => "line 1: expected library, exports, sizes, program, needs or imports, but found export"
+  "library"                         => "line 1: library takes exactly one name"
+  "program a b"                     => "line 1: program takes exactly one name"
+  "library a\nlibrary a"            => "line 2: library a is declared twice"
+  "program a\nprogram a"            => "line 2: program a is declared twice"
+  "exports a"                       => "line 1: exports belongs under a library"
+  "library a\nprogram a\nsizes"     => "line 3: sizes belongs under a library"
+  "program a\nlibrary a\nimports b" => "line 3: imports belongs under a program"
+  "needs a"                         => "line 1: needs belongs under a program"
+  "program a\nneeds b\nlibrary c"   => "line 2: there's no library named b"
+}
+
+fn sizes_complaint(sizes: Str) -> Text { complaint("library a\nsizes {sizes}") }
+
+test sizes_complaint {
+  "words=1048576 buckets=16777216"             => "none"
+  "words=1"                                    => "line 2: expected sizes words=N buckets=N"
+  "1 1"                                        => "line 2: expected sizes words=N buckets=N"
+  "words=0 buckets=1"                          => "line 2: words has to be a power of two from 1 to 1048576"
+  "words=6 buckets=1"                          => "line 2: words has to be a power of two from 1 to 1048576"
+  "words=2097152 buckets=1"                    => "line 2: words has to be a power of two from 1 to 1048576"
+  "words=1 buckets=0"                          => "line 2: buckets has to be from 1 to 16777216"
+  "words=1 buckets=16777217"                   => "line 2: buckets has to be from 1 to 16777216"
+  "words=1 buckets=1\nsizes words=1 buckets=1" => "line 3: this library already has sizes"
+}
+
+test "sizes read back as they're printed" (sizes: Sizes) {
+  expect parse("library a\nsizes {sizes}").libraries[0].sizes == sizes
+}
