@@ -1,0 +1,47 @@
+import ./manifest
+import ./worlds { World }
+
+test "bindings, hidden definitions and comparisons match the model" (world: World) {
+  text = world.manifest()
+  distribution = manifest.parse(text)
+  libraries = distribution.libraries
+  sections = build_sections(libraries, libraries.map(library => library.sizes))
+  for at, startup in start_all(sections, distribution.programs) {
+    program = distribution.programs[at]
+    expected = world.lookups(world.programs[at])
+    expect startup.lookups.size == expected.size
+    expect startup.cost == Cost {
+      filters: expected.sum(lookup => lookup.filters),
+      hashes: expected.sum(lookup => lookup.hashes),
+      names: expected.sum(lookup => lookup.names),
+    }
+
+    for i, lookup in startup.lookups {
+      expect lookup.place.map(place => Int(program.order[place]))
+        == expected[i].library.map(pick => Int(pick))
+      expect lookup.comparisons == expected[i].comparisons()
+      if lookup.place is some(place) {
+        hidden = hidden_by(sections, program.order, program.imports[i], place)
+        expect hidden.map(library => Int(library)) == expected[i].hidden.map(pick => Int(pick))
+      }
+    }
+  }
+}
+
+test "a name with the same hash in an earlier library isn't picked up" {
+  distribution = manifest.parse("""
+    library first
+      exports bA
+    library second
+      exports ab
+    program app
+      needs first second
+      imports ab
+    """)
+
+  libraries = distribution.libraries
+  sections = build_sections(libraries, libraries.map(library => library.sizes))
+  startup = start(sections, distribution.programs[0])
+  expect startup.lookups == [Lookup { place: 1, comparisons: 6 }]
+  expect startup.cost == Cost { filters: 2, hashes: 2, names: 2 }
+}

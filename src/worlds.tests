@@ -1,0 +1,91 @@
+// Small generated distributions, and a slow model of the loader to compare the real one with.
+
+// "ab" and "bA" have the same hash, and so do "ac" and "bB", whose hash differs from that only in
+// its lowest bit.
+const vocabulary: List<Text> = [
+  "ab", "bA", "ac", "bB", "malloc", "free", "open", "close", "draw_line", "draw_rect", "x", "y",
+]
+
+pub type Word = Int where 0 <= it < 12
+pub type Words = List<Word> where it.size <= 12
+pub type Pick = Int where 0 <= it < 4
+pub type Picks = List<Pick> where it.size <= 5
+
+pub data ModelSizes { order: Int where 0 <= it <= 2, buckets: Int where 1 <= it <= 8 }
+pub data ModelLibrary { exports: Words, sizes: ModelSizes }
+pub data ModelProgram { needs: Picks, imports: Words }
+pub data World { libraries: [ModelLibrary; 4], programs: [ModelProgram; 3] }
+
+// `library` is where the import binds, and `hidden` has the later libraries that export it too.
+pub data ModelLookup {
+  word: Word,
+  library: Pick? = none,
+  hidden: List<Pick> = [],
+  filters: Int = 0,
+  hashes: Int = 0,
+  names: Int = 0,
+}
+
+pub fn spelling(word: Word) -> Text { vocabulary[word] }
+
+pub fn World.manifest(self) -> Text {
+  var text = ""
+  for at, library in @libraries {
+    text.add("library lib{at}\nexports {library.exports.map(word => spelling(word)).join(" ")}\n")
+    text.add("sizes words={1 << library.sizes.order} buckets={library.sizes.buckets}\n")
+  }
+
+  for at, program in @programs {
+    text.add("program app{at}\nneeds {program.needs.map(pick => "lib{pick}").join(" ")}\n")
+    text.add("imports {program.imports.map(word => spelling(word)).join(" ")}\n")
+  }
+
+  text
+}
+
+pub fn World.lookups(self, program: ModelProgram) -> List<ModelLookup> {
+  Set.of(program.imports).keys().map(word => {
+    var lookup = ModelLookup { word }
+    for pick in Set.of(program.needs) {
+      library = @libraries[pick]
+      if lookup.library is none { library.count_search(edit lookup) }
+      if not library.exports.has(word) { continue }
+      if lookup.library is none { lookup.library = pick } else { lookup.hidden.push(pick) }
+    }
+
+    lookup
+  })
+}
+
+pub fn ModelLookup.comparisons(self) -> Int { @filters + @hashes + @names }
+
+fn ModelLibrary.count_search(self, edit lookup: ModelLookup) {
+  lookup.filters += 1
+  set_bits = @exports.flat_map(word => filter_bits(word, @sizes.order))
+  if not filter_bits(lookup.word, @sizes.order).all(bit => set_bits.has(bit)) { return }
+
+  for word in Set.of(@exports) {
+    if hash(word) % @sizes.buckets != hash(lookup.word) % @sizes.buckets { continue }
+    lookup.hashes += 1
+    if hash(word) / 2 == hash(lookup.word) / 2 { lookup.names += 1 }
+    if word == lookup.word { return }
+  }
+}
+
+// The positions of a word's two bits in the whole filter.
+fn filter_bits(word: Word, order: Int) -> List<Int> {
+  words = Int(2).pow(order)
+  first_bit = hash(word) / 64 % words * 64
+  [first_bit + hash(word) % 64, first_bit + hash(word) / (64 * words) % 64]
+}
+
+fn hash(word: Word) -> Int {
+  var sum = 5381
+  for byte in spelling(word).bytes { sum = (sum * 33 + byte) % 4_294_967_296 }
+  sum
+}
+
+expect hash(0) == hash(1)
+  and hash(2) == hash(3)
+  and hash(0) != hash(2)
+  and hash(0) / 2 == hash(2) / 2
