@@ -2,20 +2,28 @@
 import cli
 import io
 import system
+import ./audit
 import ./manifest { Manifest }
+import ./replay
 import ./report
 import ./section { Section }
 
 // Builds hash sections for the libraries in a manifest, and replays its programs' symbol lookups.
 // A manifest of - is read from standard input.
 type Command =
+  | audit(manifest: cli.FileOrDash, AuditOptions)  // report slow, missing and hidden names
   | section(manifest: cli.FileOrDash, library: Text, SectionOptions)  // show one library's layout
+
+data AuditOptions {
+  top: Size = 10,  // how many of the slowest programs and names to list
+}
 
 data SectionOptions {
   raw: Bool,  // write the section's bytes instead
 }
 
 Command is cli.Cli
+AuditOptions is cli.Cli
 SectionOptions is cli.Cli
 
 // The command can't be carried out, for a reason that the user can mend.
@@ -36,7 +44,9 @@ fn main() -> u8 {
 
 fn run(command: Command) -> u8 {
   match command {
-    :section(file, library, options) => with_manifest(file, it => section(it, library, options))
+    :audit(file, options) => with_manifest(file, it => run_audit(it, options))
+    :section(file, library, options) =>
+      with_manifest(file, it => show_section(it, library, options))
   }
 }
 
@@ -45,18 +55,36 @@ fn with_manifest<E>(file: cli.FileOrDash, action: fn(Manifest) -> u8 fails E) ->
   action(manifest.parse(input))
 }
 
-fn section(distribution: Manifest, name: Str, options: SectionOptions) -> u8 {
+// Returns 1 if a name is missing or a definition is hidden.
+fn run_audit(distribution: Manifest, options: AuditOptions) -> u8 {
+  libraries = distribution.libraries
+  programs = distribution.programs
+  sections = replay.build_sections(libraries, libraries.map(library => library.sizes))
+  startups = replay.start_all(sections, programs)
+  missing = audit.missing_names(programs, startups)
+  hidden = audit.hidden_definitions(sections, programs, startups)
+
+  print(report.summary(distribution, startups))
+  print(report.slow_programs(distribution, startups, options.top))
+  print(
+    report.slow_names(distribution.names, audit.slowest_names(distribution, startups), options.top)
+  )
+  print(report.missing_names(distribution, missing))
+  print(report.hidden_definitions(distribution, hidden))
+  if missing.is_empty() and hidden.is_empty() { 0 } else { 1 }
+}
+
+fn show_section(distribution: Manifest, name: Str, options: SectionOptions) -> u8 {
   library = distribution.libraries.first_where(each => each.name == name)
     else fail Refused { message: "there's no library named {name}" }
 
   built = Section.new(library.exports, library.sizes)
-  print(
-    if options.raw {
-      built.encode()
-    } else {
-      report.layout(library, built, distribution.names).into_bytes()
-    }
-  )
+  if options.raw {
+    print(built.encode())
+  } else {
+    print(report.layout(library, built, distribution.names))
+  }
+
   0
 }
 

@@ -11,6 +11,47 @@ fn refusal(message: Str) -> CommandResult {
   CommandResult { exit_code: 2, stderr: "symaudit: {message}\n" }
 }
 
+test "audit ranks programs and names, and lists all that's missing or hidden" with scenarios {
+  with_tool(() => {
+    stdout = """
+      5 libraries, 4 programs, 49 lookups, 463 comparisons
+
+      Slowest programs: 3 of 4
+        comparisons  filters  hashes  names  lookups  program
+                188       41     133     14       15  gallery
+                148       21     113     14       14  notepad
+                 90       33      45     12       12  radio
+
+      Slowest names: 3 of 34
+        comparisons  lookups  name
+                 35        3  http_get
+                 31        1  stat
+                 29        1  qsort
+
+      Missing names: 1
+        gallery: image_thumbnail
+
+      Hidden definitions: 2
+        gallery: checksum from libpollen.so.2 hides libburrow.so.0
+        radio: log_message from libburrow.so.0 hides libpetal.so.4
+
+      """
+    expect run_command("audit meadow --top 3") == CommandResult { exit_code: 1, stdout }
+  })
+}
+
+test "audit exits with 1 for a missing name or a hidden definition, and otherwise 0"
+    with scenarios {
+  libraries = "library a\nexports x y\nlibrary b\nexports y\nprogram p\nneeds a b\n"
+  with_tool(() => {
+    expect run_command("audit -", input: libraries + "imports x").exit_code == 0
+    expect run_command("audit -", input: libraries + "imports y").exit_code == 1
+    expect run_command("audit -", input: libraries + "imports z").exit_code == 1
+    expect run_command("audit -", input: "program p\nimports x").exit_code == 1
+    expect run_command("audit -", input: "").exit_code == 0
+  })
+}
+
 test "section shows a library's layout" with scenarios {
   with_tool(() => {
     expect run_command("section meadow libpollen.so.2") == CommandResult {

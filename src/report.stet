@@ -1,9 +1,11 @@
 // The text that the commands print.
 import unicode { Align }
+import ./audit { Hidden, Missing, NameCost }
 import ./filter { shift_for }
-import ./manifest { Library }
+import ./manifest { Library, Manifest }
 import ./names { Names }
-import ./section { Section, bucket_of, ends_bucket }
+import ./replay { Startup }
+import ./section { Cost, Section, bucket_of, ends_bucket }
 
 pub fn layout(library: Library, section: Section, names: Names) -> Text {
   exports = library.exports.size
@@ -30,6 +32,83 @@ pub fn layout(library: Library, section: Section, names: Names) -> Text {
   }
 
   text + symbols.text()
+}
+
+pub fn summary(distribution: Manifest, startups: [Startup]) -> Text {
+  libraries = distribution.libraries.size.with_noun("library", "libraries")
+  programs = distribution.programs.size.with_noun("program")
+  lookups = startups.sum(startup => startup.lookups.size).with_noun("lookup")
+  comparisons = startups.sum(startup => startup.cost.total()).with_noun("comparison")
+  "{libraries}, {programs}, {lookups}, {comparisons}\n"
+}
+
+pub fn slow_programs(distribution: Manifest, startups: [Startup], top: Size) -> Text {
+  ranked = List.filled_by(startups.size, at => at).sorted_by(at => -startups[at].cost.total())
+  var table = Table.new(cost_headings + ["lookups", "program"], List.filled(5, Align.right))
+  for at in ranked.first_items(top) {
+    lookups = startups[at].lookups.size.with_commas()
+    table.add(cost_cells(startups[at].cost) + [lookups, distribution.programs[at].name])
+  }
+
+  heading("Slowest programs", ranked.size, top) + table.text()
+}
+
+pub fn slow_names(names: Names, ranked: [NameCost], top: Size) -> Text {
+  var table = Table.new(["comparisons", "lookups", "name"], [:right, :right])
+  for cost in ranked.first_items(top) {
+    table.add([
+      cost.comparisons.with_commas(),
+      cost.lookups.with_commas(),
+      names.spelling(cost.name),
+    ])
+  }
+
+  heading("Slowest names", ranked.size, top) + table.text()
+}
+
+pub fn missing_names(distribution: Manifest, missing: [Missing]) -> Text {
+  var text = heading("Missing names", missing.size, missing.size)
+  for each in missing {
+    text.add(
+      "  {distribution.programs[each.program].name}: {distribution.names.spelling(each.name)}\n"
+    )
+  }
+
+  text
+}
+
+pub fn hidden_definitions(distribution: Manifest, findings: [Hidden]) -> Text {
+  count = findings.sum(each => each.hidden.size)
+  var text = heading("Hidden definitions", count, count)
+  for each in findings {
+    text.add(
+      "  {distribution.programs[each.program].name}: {distribution.names.spelling(each.name)} "
+    )
+    text.add(
+      "from {distribution.libraries[each.bound].name} hides {library_names(distribution, each.hidden)}\n"
+    )
+  }
+
+  text
+}
+
+fn library_names(distribution: Manifest, libraries: [Size]) -> Text {
+  libraries.map(library => distribution.libraries[library].name).join(", ")
+}
+
+fn heading(title: Str, count: Size, shown: Size) -> Text {
+  if count == 0 { return "\n{title}: none\n" }
+  if shown < count {
+    "\n{title}: {shown.with_commas()} of {count.with_commas()}\n"
+  } else {
+    "\n{title}: {count.with_commas()}\n"
+  }
+}
+
+const cost_headings: List<Text> = ["comparisons", "filters", "hashes", "names"]
+
+fn cost_cells(cost: Cost) -> List<Text> {
+  [cost.total(), cost.filters, cost.hashes, cost.names].map(count => count.with_commas())
 }
 
 type Table { rows: List<List<Text>>, alignments: List<Align> }

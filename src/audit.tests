@@ -1,0 +1,38 @@
+import ./manifest
+import ./replay { build_sections, start_all }
+import ./worlds { World, spelling }
+
+test "the findings match the model" (world: World) {
+  var missing = List<Text>(), hidden = List<Text>(), costs = Map<Text, (Int, Int)>()
+  for at, program in world.programs {
+    for lookup in world.lookups(program) {
+      name = spelling(lookup.word)
+      if lookup.library is none { missing.push("{at} {name}") }
+      if lookup.library is some(bound) and not lookup.hidden.is_empty() {
+        hidden.push("{at} {name} {bound} {lookup.hidden}")
+      }
+
+      (lookups, comparisons) = costs.get(name) else (0, 0)
+      costs[name] = (lookups + 1, comparisons + lookup.comparisons())
+    }
+  }
+
+  text = world.manifest()
+  distribution = manifest.parse(text)
+  (names, libraries, programs) = (distribution.names, distribution.libraries, distribution.programs)
+  sections = build_sections(libraries, libraries.map(library => library.sizes))
+  startups = start_all(sections, programs)
+
+  expect missing_names(programs, startups).map(each => "{each.program} {names.spelling(each.name)}")
+    == missing
+  expect hidden_definitions(sections, programs, startups).map(each => {
+    "{each.program} {names.spelling(each.name)} {each.bound} {each.hidden}"
+  }) == hidden
+
+  expect slowest_names(distribution, startups).map(each => {
+    "{names.spelling(each.name)} {(each.lookups, each.comparisons)}"
+  })
+    == costs.entry_list()
+      .sorted_by(entry => -entry.value.1)
+      .map(entry => "{entry.key} {entry.value}")
+}
