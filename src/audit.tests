@@ -20,7 +20,7 @@ test "the findings match the model" (world: World) {
   text = world.manifest()
   distribution = manifest.parse(text)
   (names, libraries, programs) = (distribution.names, distribution.libraries, distribution.programs)
-  sections = build_sections(libraries, libraries.map(library => library.sizes))
+  sections = build_sections(libraries, distribution.sizes())
   startups = start_all(sections, programs)
 
   expect missing_names(programs, startups).map(each => "{each.program} {names.spelling(each.name)}")

@@ -12,6 +12,7 @@ import ./section { Section }
 // A manifest of - is read from standard input.
 type Command =
   | audit(manifest: cli.FileOrDash, AuditOptions)  // report slow, missing and hidden names
+  | lookups(manifest: cli.FileOrDash, program: Text)  // list one program's lookups, slowest first
   | section(manifest: cli.FileOrDash, library: Text, SectionOptions)  // show one library's layout
 
 data AuditOptions {
@@ -45,6 +46,7 @@ fn main() -> u8 {
 fn run(command: Command) -> u8 {
   match command {
     :audit(file, options) => with_manifest(file, it => run_audit(it, options))
+    :lookups(file, program) => with_manifest(file, it => show_lookups(it, program))
     :section(file, library, options) =>
       with_manifest(file, it => show_section(it, library, options))
   }
@@ -59,7 +61,7 @@ fn with_manifest<E>(file: cli.FileOrDash, action: fn(Manifest) -> u8 fails E) ->
 fn run_audit(distribution: Manifest, options: AuditOptions) -> u8 {
   libraries = distribution.libraries
   programs = distribution.programs
-  sections = replay.build_sections(libraries, libraries.map(library => library.sizes))
+  sections = replay.build_sections(libraries, distribution.sizes())
   startups = replay.start_all(sections, programs)
   missing = audit.missing_names(programs, startups)
   hidden = audit.hidden_definitions(sections, programs, startups)
@@ -72,6 +74,16 @@ fn run_audit(distribution: Manifest, options: AuditOptions) -> u8 {
   print(report.missing_names(distribution, missing))
   print(report.hidden_definitions(distribution, hidden))
   if missing.is_empty() and hidden.is_empty() { 0 } else { 1 }
+}
+
+fn show_lookups(distribution: Manifest, name: Str) -> u8 {
+  program = distribution.programs.first_where(each => each.name == name)
+    else fail Refused { message: "there's no program named {name}" }
+
+  sections = replay.build_sections(distribution.libraries, distribution.sizes())
+  traces = program.imports.map(wanted => replay.trace_lookup(sections, program.order, wanted))
+  print(report.lookups(distribution, program, traces))
+  0
 }
 
 fn show_section(distribution: Manifest, name: Str, options: SectionOptions) -> u8 {

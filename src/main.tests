@@ -52,6 +52,36 @@ test "audit exits with 1 for a missing name or a hidden definition, and otherwis
   })
 }
 
+test "lookups explains each of a program's imports" with scenarios {
+  with_tool(() => {
+    stdout = """
+      gallery: 15 lookups, 188 comparisons
+      Order: libpetal.so.4, libpollen.so.2, libburrow.so.0, libbase.so.1
+
+        comparisons  filters  hashes  names  name             binds to        notes
+                 31        4      26      1  stat             libbase.so.1    got past the filter of libpetal.so.4
+                 29        4      24      1  qsort            libbase.so.1    got past the filter of libpetal.so.4
+                 28        3      24      1  http_get         libburrow.so.0  got past the filter of libpetal.so.4
+                 27        4      23      0  image_thumbnail  (missing)       got past the filter of libpetal.so.4
+                 18        1      16      1  draw_image       libpetal.so.4
+                  8        2       5      1  checksum         libpollen.so.2  hides libburrow.so.0
+                  6        1       4      1  window_new       libpetal.so.4
+                  6        4       1      1  malloc           libbase.so.1
+                  6        4       1      1  realloc          libbase.so.1
+                  6        4       1      1  free             libbase.so.1
+                  6        4       1      1  memcpy           libbase.so.1
+                  5        1       3      1  petal_run        libpetal.so.4
+                  5        2       2      1  image_scale      libpollen.so.2
+                  4        2       1      1  image_load       libpollen.so.2
+                  3        1       1      1  petal_init       libpetal.so.4
+
+      """
+    expect run_command("lookups meadow gallery") == CommandResult { stdout }
+    expect run_command("lookups meadow libbase.so.1")
+      == refusal("there's no program named libbase.so.1")
+  })
+}
+
 test "section shows a library's layout" with scenarios {
   with_tool(() => {
     expect run_command("section meadow libpollen.so.2") == CommandResult {

@@ -10,6 +10,9 @@ pub data Program { name: Text, order: List<Size>, imports: List<Name> }
 
 pub data Manifest { names: Names, libraries: List<Library>, programs: List<Program> }
 
+// The sizes that each library has today.
+pub fn Manifest.sizes(self) -> List<Sizes> { @libraries.map(library => library.sizes) }
+
 pub data BadLine { number: Int, problem: Problem }
 
 pub type Problem =

@@ -53,3 +53,19 @@ pub fn hidden_by(sections: [Section], order: [Size], name: Name, place: Size) ->
 
   hidden
 }
+
+// One lookup in full. `misled` has the libraries whose filters passed a name that they don't have.
+pub data Trace { name: Name, cost: Cost, bound: Size?, hidden: List<Size>, misled: List<Size> }
+
+pub fn trace_lookup(sections: [Section], order: [Size], name: Name) -> Trace {
+  var cost = Cost {}
+  place = bind(sections, order, name, edit cost)
+  passed_over = order[..place else order.size]
+  Trace {
+    name,
+    cost,
+    bound: place.map(at => order[at]),
+    hidden: if place is some(at) { hidden_by(sections, order, name, at) } else { [] },
+    misled: passed_over.filter(library => sections[library].filter.may_contain(name.hash)),
+  }
+}

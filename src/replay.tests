@@ -5,7 +5,7 @@ test "bindings, hidden definitions and comparisons match the model" (world: Worl
   text = world.manifest()
   distribution = manifest.parse(text)
   libraries = distribution.libraries
-  sections = build_sections(libraries, libraries.map(library => library.sizes))
+  sections = build_sections(libraries, distribution.sizes())
   for at, startup in start_all(sections, distribution.programs) {
     program = distribution.programs[at]
     expected = world.lookups(world.programs[at])
@@ -40,7 +40,7 @@ test "a name with the same hash in an earlier library isn't picked up" {
     """)
 
   libraries = distribution.libraries
-  sections = build_sections(libraries, libraries.map(library => library.sizes))
+  sections = build_sections(libraries, distribution.sizes())
   startup = start(sections, distribution.programs[0])
   expect startup.lookups == [Lookup { place: 1, comparisons: 6 }]
   expect startup.cost == Cost { filters: 2, hashes: 2, names: 2 }

@@ -2,9 +2,9 @@
 import unicode { Align }
 import ./audit { Hidden, Missing, NameCost }
 import ./filter { shift_for }
-import ./manifest { Library, Manifest }
+import ./manifest { Library, Manifest, Program }
 import ./names { Names }
-import ./replay { Startup }
+import ./replay { Startup, Trace }
 import ./section { Cost, Section, bucket_of, ends_bucket }
 
 pub fn layout(library: Library, section: Section, names: Names) -> Text {
@@ -90,6 +90,39 @@ pub fn hidden_definitions(distribution: Manifest, findings: [Hidden]) -> Text {
   }
 
   text
+}
+
+pub fn lookups(distribution: Manifest, program: Program, traces: [Trace]) -> Text {
+  var table = Table.new(cost_headings + ["name", "binds to", "notes"], List.filled(4, Align.right))
+  for lookup in traces.sorted_by(each => -each.cost.total()) {
+    var notes = List<Text>()
+    if not lookup.hidden.is_empty() {
+      notes.push("hides {library_names(distribution, lookup.hidden)}")
+    }
+
+    if not lookup.misled.is_empty() {
+      notes.push("got past the filter of {library_names(distribution, lookup.misled)}")
+    }
+
+    bound = if lookup.bound is some(library) {
+      distribution.libraries[library].name
+    } else {
+      "(missing)"
+    }
+
+    table.add(
+      cost_cells(lookup.cost) + [distribution.names.spelling(lookup.name), bound, notes.join("; ")]
+    )
+  }
+
+  comparisons = traces.sum(each => each.cost.total()).with_noun("comparison")
+  order = if program.order.is_empty() {
+    "no libraries"
+  } else {
+    library_names(distribution, program.order)
+  }
+
+  "{program.name}: {traces.size.with_noun("lookup")}, {comparisons}\nOrder: {order}\n\n{table.text()}"
 }
 
 fn library_names(distribution: Manifest, libraries: [Size]) -> Text {
