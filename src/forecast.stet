@@ -1,0 +1,191 @@
+// Works out exactly what each library would cost at each of many sizes, without a replay for each.
+//
+// Sizes never change a binding, so the same names reach a library whatever its sizes are. A name
+// that it exports passes any filter, and costs its depth in its bucket. Any other name costs the
+// whole of its bucket, if it passes the filter. So each filter and each bucket count is tried just
+// once, and the results are combined for every pair of the two.
+import parallel
+import sorted/numbers { sort_u32s }
+import ./filter { Filter, Order, max_order }
+import ./manifest { Library, Manifest, Program }
+import ./replay { Startup }
+import ./section { bucket_of }
+import ./sizes { BucketCount, Sizes, max_buckets }
+
+// The comparisons are all those that the programs make in one library.
+pub data Choice { sizes: Sizes, bytes: Size, comparisons: Size }
+
+pub data Forecast { today: Choice, choices: List<Choice> }
+
+pub fn forecast_all(distribution: Manifest, startups: [Startup]) -> List<Forecast> {
+  libraries = distribution.libraries
+  programs = distribution.programs
+  var visits = List.filled(libraries.size, List<Visit>())
+  for program, each in programs {
+    for place, library in each.order { visits[library].push(Visit { program, place }) }
+  }
+
+  parallel.filled_by(libraries.size, at => {
+    forecast(libraries[at], traffic(visits[at], programs, startups))
+  })
+}
+
+// A program has the library at this place in its order.
+data Visit { program: Size, place: Size }
+
+// The searches of one library. `hits` counts them by the name's id, and `misses` is a sorted list
+// of hashes.
+data Traffic { hits: Map<u32, Int>, misses: List<u32> }
+
+fn traffic(visits: [Visit], programs: [Program], startups: [Startup]) -> Traffic {
+  var hits = Map<u32, Int>(), misses = List<u32>()
+  for visit in visits {
+    lookups = startups[visit.program].lookups
+    for at, name in programs[visit.program].imports {
+      match lookups[at].place {
+        some(place) if place < visit.place => {}
+        some(place) if place == visit.place => hits.increment(name.id)
+        else => misses.push(name.hash)
+      }
+    }
+  }
+
+  sort_u32s(edit misses)
+  Traffic { hits, misses }
+}
+
+fn forecast(library: Library, searches: Traffic) -> Forecast {
+  exports = library.exports
+  orders = orders_to_try(library)
+  hits = exports.map(name => Repeated { hash: name.hash, times: searches.hits.get(name.id) else 0 })
+  groups = group_misses(searches.misses, orders.map(order => Filter.new(exports, order)))
+  filter_tests = hits.sum(hit => hit.times) + searches.misses.size
+
+  // A name is compared where 31 bits of the hashes agree. Hashes that differ in the other bit only
+  // meet if there's a single bucket, so that's the one case with a different count.
+  names_in_one = name_comparisons(hits, groups, 1)
+  names_in_many = name_comparisons(hits, groups, 0)
+
+  var choices = List<Choice>()
+  for buckets in bucket_counts_to_try(library) {
+    hashes = hash_comparisons(hits, groups, buckets)
+    names = if buckets == 1 { names_in_one } else { names_in_many }
+    for at, order in orders {
+      sizes = Sizes { order, buckets }
+      comparisons = filter_tests + hashes.behind(at, groups) + names.behind(at, groups)
+      choices.push(Choice { sizes, bytes: sizes.bytes(exports.size), comparisons })
+    }
+  }
+
+  today = choices.first_where(choice => choice.sizes == library.sizes)
+    else panic("today's sizes are tried")
+  Forecast { today, choices }
+}
+
+// A hash that's searched for this many times.
+data Repeated { hash: u32, times: Int }
+
+// Misses that pass the same filters. Bit n of `passes` is set if they pass the nth one.
+data Group { passes: u32, misses: List<Repeated> }
+
+fn group_misses(sorted_hashes: [u32], filters: [Filter]) -> List<Group> {
+  var by_passes = Map<u32, List<Repeated>>()
+  for run in sorted_hashes.chunks_by(hash => hash) {
+    hash = run[0]
+    var passes = u32(0)
+    for at, filter in filters { passes |= u32(Int(filter.may_contain(hash))) << at }
+    if passes != 0 {
+      by_passes.get_or_insert(passes, []).push(Repeated { hash, times: run.size })
+    }
+  }
+
+  var groups = List<Group>()
+  for passes, misses in take by_passes { groups.push(Group { passes, misses }) }
+  groups
+}
+
+// Comparisons for the hits, and for each group of misses if it gets past the filter.
+data Tally { hits: Int, groups: List<Int> }
+
+fn Tally.behind(self, filter: Size, groups: [Group]) -> Int {
+  var total = @hits
+  for at, group in groups {
+    if (group.passes >> filter) & 1 == 1 { total += @groups[at] }
+  }
+
+  total
+}
+
+// `hits` has every export, in the order that a bucket keeps them.
+fn hash_comparisons(hits: [Repeated], groups: [Group], buckets: BucketCount) -> Tally {
+  var depths = List.filled(buckets, u32(0)), for_hits = 0
+  for hit in hits {
+    edit depth = depths[bucket_of(hit.hash, buckets)]
+    depth += 1
+    for_hits += hit.times * depth
+  }
+
+  Tally {
+    hits: for_hits,
+    groups: groups.map(
+      group => group.misses.sum(miss => miss.times * depths[bucket_of(miss.hash, buckets)])
+    ),
+  }
+}
+
+// Counts the exports that each search meets with its own hash, ignoring this many low bits.
+fn name_comparisons(hits: [Repeated], groups: [Group], ignored_bits: Int) -> Tally {
+  var alike = Map<u32, Int>(), for_hits = 0
+  for hit in hits {
+    edit count = alike.get_or_insert(hit.hash >> ignored_bits, 0)
+    count += 1
+    for_hits += hit.times * count
+  }
+
+  Tally {
+    hits: for_hits,
+    groups: groups.map(
+      group => group.misses.sum(miss => miss.times * (alike.get(miss.hash >> ignored_bits) else 0))
+    ),
+  }
+}
+
+// Every filter up to two words for each export, which rejects about 999 other names in 1,000.
+fn orders_to_try(library: Library) -> List<Order> {
+  largest = min(u64(library.exports.size).bit_width(), max_order)
+  var orders = List<Order>.filled_by(largest + 1, order => order)
+  orders.push_unique(library.sizes.order)
+  orders
+}
+
+// Up to four buckets for each export, where few exports still share one.
+fn bucket_counts_to_try(library: Library) -> List<BucketCount> {
+  var counts = bucket_ladder.filter(count => count <= max(4 * library.exports.size, 1))
+  counts.push_unique(library.sizes.buckets)
+  counts
+}
+
+// 1, and then primes that are each about 1.4 times the last.
+const bucket_ladder: List<BucketCount> = make_bucket_ladder()
+
+fn make_bucket_ladder() -> List<BucketCount> {
+  var ladder: List<BucketCount> = [1], count = 2
+  while count <= max_buckets {
+    if is_prime(count) {
+      ladder.push(count)
+      count = max(count * 7 / 5, count + 1)
+    } else {
+      count += 1
+    }
+  }
+
+  ladder
+}
+
+fn is_prime(number: Int) -> Bool {
+  for divisor in 2..=number.isqrt() {
+    if number % divisor == 0 { return false }
+  }
+
+  true
+}
