@@ -2,6 +2,7 @@
 import cli
 import io
 import system
+import ./advice { advise }
 import ./audit
 import ./manifest { Manifest }
 import ./replay
@@ -11,11 +12,13 @@ import ./section { Section }
 // Builds hash sections for the libraries in a manifest, and replays its programs' symbol lookups.
 // A manifest of - is read from standard input.
 type Command =
-  | audit(manifest: cli.FileOrDash, AuditOptions)  // report slow, missing and hidden names
+  // report slow, missing and hidden names, and suggest sizes
+  | audit(manifest: cli.FileOrDash, AuditOptions)
   | lookups(manifest: cli.FileOrDash, program: Text)  // list one program's lookups, slowest first
   | section(manifest: cli.FileOrDash, library: Text, SectionOptions)  // show one library's layout
 
 data AuditOptions {
+  budget: Size?,   // bytes for all the sections together, in place of what they take today
   top: Size = 10,  // how many of the slowest programs and names to list
 }
 
@@ -24,7 +27,7 @@ data SectionOptions {
 }
 
 Command is cli.Cli
-AuditOptions is cli.Cli
+AuditOptions is cli.Cli { budget as "--budget BYTES" }
 SectionOptions is cli.Cli
 
 // The command can't be carried out, for a reason that the user can mend.
@@ -65,6 +68,11 @@ fn run_audit(distribution: Manifest, options: AuditOptions) -> u8 {
   startups = replay.start_all(sections, programs)
   missing = audit.missing_names(programs, startups)
   hidden = audit.hidden_definitions(sections, programs, startups)
+  advice = advise(distribution, startups, options.budget) catch too_small {
+    fail Refused {
+      message: "the budget is too small: the sections need at least {too_small.least} bytes",
+    }
+  }
 
   print(report.summary(distribution, startups))
   print(report.slow_programs(distribution, startups, options.top))
@@ -73,6 +81,7 @@ fn run_audit(distribution: Manifest, options: AuditOptions) -> u8 {
   )
   print(report.missing_names(distribution, missing))
   print(report.hidden_definitions(distribution, hidden))
+  print(report.suggestions(distribution, advice))
   if missing.is_empty() and hidden.is_empty() { 0 } else { 1 }
 }
 

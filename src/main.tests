@@ -11,7 +11,7 @@ fn refusal(message: Str) -> CommandResult {
   CommandResult { exit_code: 2, stderr: "symaudit: {message}\n" }
 }
 
-test "audit ranks programs and names, and lists all that's missing or hidden" with scenarios {
+test "audit ranks the slowest, lists what's missing or hidden, and suggests sizes" with scenarios {
   with_tool(() => {
     stdout = """
       5 libraries, 4 programs, 49 lookups, 463 comparisons
@@ -35,8 +35,45 @@ test "audit ranks programs and names, and lists all that's missing or hidden" wi
         gallery: checksum from libpollen.so.2 hides libburrow.so.0
         radio: log_message from libburrow.so.0 hides libpetal.so.4
 
+      Budget: 896 bytes
+                   bytes  comparisons
+        today        896          463
+        suggested    800          211
+
+      Suggested sizes: 5
+        saved  bytes  per byte  library         today                suggested
+            0   -376            libchirp.so.1   words=16 buckets=67  words=1 buckets=3
+          231   +152      1.52  libpetal.so.4   words=1 buckets=1    words=2 buckets=37
+            5    +16      0.31  libpollen.so.2  words=1 buckets=3    words=1 buckets=7
+            8    +56      0.14  libbase.so.1    words=4 buckets=17   words=1 buckets=37
+            8    +56      0.14  libburrow.so.0  words=1 buckets=3    words=1 buckets=17
+
       """
     expect run_command("audit meadow --top 3") == CommandResult { exit_code: 1, stdout }
+  })
+}
+
+test "the least budget gives the smallest sizes, and a byte less is refused" with scenarios {
+  with_tool(() => {
+    expected = """
+      Budget: 408 bytes
+                   bytes  comparisons
+        today        896          463
+        suggested    408          654
+
+      Suggested sizes: 4
+        saved  bytes  per byte  library         today                suggested
+           -1   -384            libchirp.so.1   words=16 buckets=67  words=1 buckets=1
+           -2     -8            libpollen.so.2  words=1 buckets=3    words=1 buckets=1
+           -6     -8            libburrow.so.0  words=1 buckets=3    words=1 buckets=1
+         -182    -88            libbase.so.1    words=4 buckets=17   words=1 buckets=1
+
+      """
+    expect run_command("audit meadow --budget 408").stdout.ends_with(expected)
+    expect run_command("audit meadow --budget 407")
+      == refusal("the budget is too small: the sections need at least 408 bytes")
+    expect run_command("audit meadow --budget=-1").exit_code == 2
+    expect run_command("audit meadow --budget {1 << 56}").stdout.contains("suggested")
   })
 }
 

@@ -1,9 +1,11 @@
 // The text that the commands print.
 import unicode { Align }
+import ./advice { Advice }
 import ./audit { Hidden, Missing, NameCost }
 import ./filter { shift_for }
 import ./manifest { Library, Manifest, Program }
 import ./names { Names }
+import ./plan { total_bytes, total_comparisons }
 import ./replay { Startup, Trace }
 import ./section { Cost, Section, bucket_of, ends_bucket }
 
@@ -90,6 +92,34 @@ pub fn hidden_definitions(distribution: Manifest, findings: [Hidden]) -> Text {
   }
 
   text
+}
+
+pub fn suggestions(distribution: Manifest, advice: Advice) -> Text {
+  var totals = Table.new(["", "bytes", "comparisons"], [:left, :right, :right])
+  for (label, picks) in [("today", advice.today), ("suggested", advice.suggested)] {
+    totals.add([label, total_bytes(picks).with_commas(), total_comparisons(picks).with_commas()])
+  }
+
+  changes = advice.changes()
+  var table = Table.new(
+    ["saved", "bytes", "per byte", "library", "today", "suggested"],
+    List.filled(3, Align.right),
+  )
+  for change in changes {
+    table.add([
+      change.saved.with_commas(),
+      "{if change.added > 0 { "+" } else { "" }}{change.added.with_commas()}",
+      change.saved_per_byte().map(rate => rate.to_fixed(2)) else "",
+      distribution.libraries[change.library].name,
+      "{advice.today[change.library].sizes}",
+      "{advice.suggested[change.library].sizes}",
+    ])
+  }
+
+  "\nBudget: {advice.budget.with_noun("byte")}\n"
+    + totals.text()
+    + heading("Suggested sizes", changes.size, changes.size)
+    + table.text()
 }
 
 pub fn lookups(distribution: Manifest, program: Program, traces: [Trace]) -> Text {

@@ -11,7 +11,7 @@ pub type Words = List<Word> where it.size <= 12
 pub type Pick = Int where 0 <= it < 4
 pub type Picks = List<Pick> where it.size <= 5
 
-pub data ModelSizes { order: Int where 0 <= it <= 2, buckets: Int where 1 <= it <= 8 }
+pub data ModelSizes { order: Int where 0 <= it <= 4, buckets: Int where 1 <= it <= 48 }
 pub data ModelLibrary { exports: Words, sizes: ModelSizes }
 pub data ModelProgram { needs: Picks, imports: Words }
 pub data World { libraries: [ModelLibrary; 4], programs: [ModelProgram; 3] }

@@ -1,0 +1,58 @@
+// Suggests sizes for every library, and confirms what they save by replaying the lookups with them.
+import ./forecast { Choice, forecast_all }
+import ./manifest { Manifest }
+import ./plan { BudgetTooSmall, choose, total_bytes, total_comparisons }
+import ./replay { Startup, build_sections, start_all }
+
+// Each list has one choice for each library.
+pub data Advice { budget: Int, today: List<Choice>, suggested: List<Choice> }
+
+// A library whose sizes should change. If it shrinks, `added` is negative, and `saved` may be too.
+pub data Change { library: Size, added: Int, saved: Int }
+
+// With no budget, the sections may take as many bytes as they do today.
+pub fn advise(distribution: Manifest, startups: [Startup], limit: Size?) -> Advice
+    fails BudgetTooSmall {
+  forecasts = forecast_all(distribution, startups)
+  today = forecasts.map(forecast => forecast.today)
+  budget = limit else total_bytes(today)
+  suggested = choose(forecasts, budget)
+
+  sections = build_sections(distribution.libraries, suggested.map(choice => choice.sizes))
+  confirm(today, startups)
+  confirm(suggested, start_all(sections, distribution.programs))
+  Advice { budget, today, suggested }
+}
+
+fn confirm(picks: [Choice], startups: [Startup]) {
+  if total_comparisons(picks) != startups.sum(startup => startup.cost.total()) {
+    panic("a forecast should count the same comparisons as a replay")
+  }
+}
+
+// First come the changes that cost nothing, then those that add bytes, with the best bargain first,
+// and last those that give up comparisons to pay for them.
+pub fn Advice.changes(self) -> List<Change> {
+  var changes = List<Change>()
+  for library, new in @suggested {
+    current = @today[library]
+    if new.sizes == current.sizes { continue }
+    changes.push(Change {
+      library,
+      added: new.bytes - current.bytes,
+      saved: current.comparisons - new.comparisons,
+    })
+  }
+
+  changes.sorted_by(change => {
+    if change.saved_per_byte() is some(rate) {
+      (1, -rate)
+    } else {
+      (if change.saved < 0 { 2 } else { 0 }, F64(-change.saved))
+    }
+  })
+}
+
+pub fn Change.saved_per_byte(self) -> F64? {
+  if @added > 0 { F64(@saved) / F64(@added) } else { none }
+}
