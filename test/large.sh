@@ -1,0 +1,67 @@
+#!/bin/sh
+# Audits a whole distribution: 3,000 libraries with a million exports, and 10,000 programs with
+# 3 million imports. Then it applies the suggested sizes, and checks that they do what was promised.
+set -eu
+
+fail() { echo "$1"; exit 1; }
+
+# As in a real one, a few libraries are large and most programs need those. Every 100th program has
+# one missing name, and every 250th has one hidden definition.
+awk 'function below(n) { seed = seed * 16807 % 2147483647; return seed % n }
+function name(library, number) { return "lib" library "_" verb[number % 5 + 1] "_item_" number }
+BEGIN {
+  seed = 1
+  split("open close read_next set_option free", verb)
+  for (library = 0; library < 3000; library++) {
+    print "library lib" library ".so"
+    exports[library] = library < 20 ? 20000 : 20 + below(400)
+    for (i = 0; i < exports[library]; i++) print "exports " name(library, i)
+    if (library < 2) print "exports log_message"
+  }
+
+  for (program = 0; program < 10000; program++) {
+    print "program app" program
+    count = 5 + below(31)
+    for (i = 0; i < count; i++) {
+      needs[i] = i < count - 5 ? 20 + below(1 + below(2980)) : 2 + below(18)
+      print "needs lib" needs[i] ".so"
+    }
+
+    line = "imports"
+    for (i = 0; i < 310; i++) {
+      library = needs[below(count)]
+      line = line " " name(library, below(1 + below(exports[library])))
+    }
+
+    print line
+    if (program % 100 == 0) print "imports gone_" program
+    if (program % 250 == 0) print "needs lib1.so lib0.so\nimports log_message"
+  }
+}' > today.txt
+
+audit() {
+  code=0
+  "$PROGRAM" audit "$1" > "$2" || code=$?
+  [ "$code" = 1 ] || fail "auditing $1 exited with $code"
+}
+
+# Prints the bytes and the comparisons in one row of a report's totals.
+totals() { awk -v row="$2" 'NF == 3 && $1 == row { gsub(",", ""); print $2, $3 }' "$1"; }
+findings() { sed -n '/^Missing names/,/^Budget/p' "$1" | grep -v '^Budget'; }
+
+audit today.txt before
+grep -qx 'Missing names: 100' before || fail "expected 100 missing names"
+grep -qx 'Hidden definitions: 40' before || fail "expected 40 hidden definitions"
+grep -qx '  app250: log_message from lib1.so hides lib0.so' before || fail "app250's is wrong"
+
+set -- $(totals before today) $(totals before suggested)
+[ "$3" -le "$1" ] || fail "the suggestion takes $3 bytes, and the budget is $1"
+[ "$4" -lt "$2" ] || fail "the suggestion takes $4 comparisons, against $2 today"
+
+awk 'NR == FNR { if (/ words=/) sizes[$(NF - 4)] = $(NF - 1) " " $NF; next }
+{ print }
+$1 == "library" && $2 in sizes { print "sizes", sizes[$2] }' before today.txt > resized.txt
+
+audit resized.txt after
+[ "$(totals after today)" = "$3 $4" ] || fail "promised $3 $4, but got $(totals after today)"
+[ "$(findings after)" = "$(findings before)" ] || fail "the new sizes changed the findings"
