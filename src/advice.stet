@@ -1,8 +1,8 @@
-// Suggests sizes for every library, and confirms what they save by replaying the lookups with them.
+// Suggests sizes for every library.
 import ./forecast { Choice, forecast_all }
 import ./manifest { Manifest }
 import ./plan { BudgetTooSmall, choose, total_bytes, total_comparisons }
-import ./replay { Startup, build_sections, start_all }
+import ./replay { Startup }
 
 // Each list has one choice for each library.
 pub data Advice { budget: Int, today: List<Choice>, suggested: List<Choice> }
@@ -15,19 +15,13 @@ pub fn advise(distribution: Manifest, startups: [Startup], limit: Size?) -> Advi
     fails BudgetTooSmall {
   forecasts = forecast_all(distribution, startups)
   today = forecasts.map(forecast => forecast.today)
-  budget = limit else total_bytes(today)
-  suggested = choose(forecasts, budget)
-
-  sections = build_sections(distribution.libraries, suggested.map(choice => choice.sizes))
-  confirm(today, startups)
-  confirm(suggested, start_all(sections, distribution.programs))
-  Advice { budget, today, suggested }
-}
-
-fn confirm(picks: [Choice], startups: [Startup]) {
-  if total_comparisons(picks) != startups.sum(startup => startup.cost.total()) {
-    panic("a forecast should count the same comparisons as a replay")
+  if total_comparisons(today) != startups.sum(startup => startup.cost.total()) {
+    panic("the forecast for today's sizes should match the replay")
   }
+
+  // The suggestion isn't replayed as well, since a tight budget can mean billions of comparisons.
+  budget = limit else total_bytes(today)
+  Advice { budget, today, suggested: choose(forecasts, budget) }
 }
 
 // First come the changes that cost nothing, then those that add bytes, with the best bargain first,

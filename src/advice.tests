@@ -1,4 +1,5 @@
 import ./manifest
+import ./replay { build_sections, start_all }
 import ./sizes { Sizes }
 import ./worlds { ModelSizes, World }
 

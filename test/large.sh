@@ -40,9 +40,10 @@ BEGIN {
 }' > today.txt
 
 audit() {
-  code=0
-  "$PROGRAM" audit "$1" > "$2" || code=$?
-  [ "$code" = 1 ] || fail "auditing $1 exited with $code"
+  manifest=$1 report=$2 code=0
+  shift 2
+  "$PROGRAM" audit "$manifest" "$@" > "$report" || code=$?
+  [ "$code" = 1 ] || fail "auditing $manifest exited with $code"
 }
 
 # Prints the bytes and the comparisons in one row of a report's totals.
@@ -65,3 +66,9 @@ $1 == "library" && $2 in sizes { print "sizes", sizes[$2] }' before today.txt > 
 audit resized.txt after
 [ "$(totals after today)" = "$3 $4" ] || fail "promised $3 $4, but got $(totals after today)"
 [ "$(findings after)" = "$(findings before)" ] || fail "the new sizes changed the findings"
+
+# The least budget leaves one word and one bucket for each library.
+least=$((3000 * 28 + 4 * $(grep -c '^exports' today.txt)))
+audit today.txt tight --budget "$least"
+set -- $(totals tight suggested)
+[ "$1" = "$least" ] || fail "the suggestion takes $1 bytes, and the budget is $least"
