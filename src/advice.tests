@@ -1,5 +1,5 @@
 import ./manifest
-import ./replay { build_sections, start_all }
+import ./replay
 import ./sizes { Sizes }
 import ./worlds { ModelSizes, World }
 
@@ -8,8 +8,8 @@ type Extra = Int where -8 <= it <= 300
 fn advice_for(world: World, limit: Size?) -> Advice {
   text = world.manifest()
   distribution = manifest.parse(text)
-  sections = build_sections(distribution.libraries, distribution.sizes())
-  advise(distribution, start_all(sections, distribution.programs), limit)
+  today = replay.run(distribution.libraries, distribution.sizes(), distribution.programs)
+  advise(distribution, today.startups, limit)
 }
 
 // A section has a 16-byte header, 8 bytes for each word, and 4 for each bucket and each export.

@@ -1,5 +1,5 @@
 import ./manifest
-import ./replay { build_sections, start_all }
+import ./replay { Replay }
 import ./worlds { World, spelling }
 
 test "the findings match the model" (world: World) {
@@ -20,8 +20,7 @@ test "the findings match the model" (world: World) {
   text = world.manifest()
   distribution = manifest.parse(text)
   (names, libraries, programs) = (distribution.names, distribution.libraries, distribution.programs)
-  sections = build_sections(libraries, distribution.sizes())
-  startups = start_all(sections, programs)
+  Replay { sections, startups } = replay.run(libraries, distribution.sizes(), programs)
 
   expect missing_names(programs, startups).map(each => "{each.program} {names.spelling(each.name)}")
     == missing

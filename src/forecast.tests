@@ -1,11 +1,11 @@
 import ./manifest
-import ./replay { build_sections, start_all }
+import ./replay { Replay }
 import ./worlds { Pick, World }
 
 fn forecasts_for(text: Str) -> List<Forecast> {
   distribution = manifest.parse(text)
-  sections = build_sections(distribution.libraries, distribution.sizes())
-  forecast_all(distribution, start_all(sections, distribution.programs))
+  today = replay.run(distribution.libraries, distribution.sizes(), distribution.programs)
+  forecast_all(distribution, today.startups)
 }
 
 // Changes one library's sizes to each of its choices in turn, and replays everything.
@@ -17,8 +17,7 @@ fn check_against_replays(text: Str, library: Size) {
   expect forecasts[library].today.sizes == sizes[library]
   for choice in forecasts[library].choices {
     sizes[library] = choice.sizes
-    sections = build_sections(distribution.libraries, sizes)
-    startups = start_all(sections, distribution.programs)
+    Replay { sections, startups } = replay.run(distribution.libraries, sizes, distribution.programs)
     expect others + choice.comparisons == startups.sum(startup => startup.cost.total())
     expect choice.bytes == sections[library].encode().size
   }

@@ -62,10 +62,9 @@ fn with_manifest<E>(file: cli.FileOrDash, action: fn(Manifest) -> u8 fails E) ->
 
 // Returns 1 if a name is missing or a definition is hidden.
 fn run_audit(distribution: Manifest, options: AuditOptions) -> u8 {
-  libraries = distribution.libraries
   programs = distribution.programs
-  sections = replay.build_sections(libraries, distribution.sizes())
-  startups = replay.start_all(sections, programs)
+  replay.Replay { sections, startups } =
+    replay.run(distribution.libraries, distribution.sizes(), programs)
   missing = audit.missing_names(programs, startups)
   hidden = audit.hidden_definitions(sections, programs, startups)
   advice = advise(distribution, startups, options.budget) catch too_small {

@@ -11,6 +11,16 @@ pub fn total_comparisons(picks: [Choice]) -> Int { picks.sum(pick => Int(pick.co
 // Starts from the smallest sizes, and keeps making the change that saves the most comparisons for
 // each byte that it adds, until no change that saves any would fit.
 pub fn choose(forecasts: [Forecast], budget: Size) -> List<Choice> fails BudgetTooSmall {
+  claim if succeeds { bytes_of(result) <= budget }
+  claim if succeeds {
+    result.size == forecasts.size and every at, pick in result { offers(forecasts[at], pick) }
+  }
+
+  // If today's sizes fit, there's always a plan, and it's never worse than they are.
+  claim if forecasts.sum(forecast => forecast.today.bytes) <= budget {
+    succeeds and comparisons_of(result) <= forecasts.sum(forecast => forecast.today.comparisons)
+  }
+
   menus = forecasts.map(forecast => worthwhile(forecast))
   smallest = menus.map(menu => menu[0])
   if total_bytes(smallest) > budget { fail BudgetTooSmall { least: total_bytes(smallest) } }
@@ -19,16 +29,27 @@ pub fn choose(forecasts: [Forecast], budget: Size) -> List<Choice> fails BudgetT
   // Small changes can use up the room for a larger and better one. So that this never leaves things
   // worse than they are, also try starting from today's sizes, trimmed of the bytes that buy
   // nothing.
-  if total_bytes(forecasts.map(forecast => forecast.today)) > budget { return fresh }
-  trimmed = List.filled_by(menus.size, at => best_within(menus[at], forecasts[at].today))
-  improved = spend(menus, trimmed, budget)
+  today = forecasts.map(forecast => forecast.today)
+  if total_bytes(today) > budget { return fresh }
+  improved = spend(menus, trim(menus, today), budget)
   if rank(fresh) < rank(improved) { fresh } else { improved }
+}
+
+spec fn bytes_of(picks: [Choice]) -> Int { picks.sum(pick => Int(pick.bytes)) }
+
+spec fn comparisons_of(picks: [Choice]) -> Int { picks.sum(pick => Int(pick.comparisons)) }
+
+spec fn offers(forecast: Forecast, choice: Choice) -> Bool {
+  choice == forecast.today or forecast.choices.has(choice)
 }
 
 fn rank(picks: [Choice]) -> (Int, Int) { (total_comparisons(picks), total_bytes(picks)) }
 
 // Returns the choices that beat every smaller one, smallest first. Today's sizes win a tie.
 fn worthwhile(forecast: Forecast) -> List<Choice> {
+  claim every choice in result { offers(forecast, choice) }
+  claim result.size > 0 and result[0].bytes <= forecast.today.bytes
+
   var all = [forecast.today] + forecast.choices
   all.sort_by(choice => (choice.bytes, choice.comparisons))
 
@@ -40,10 +61,26 @@ fn worthwhile(forecast: Forecast) -> List<Choice> {
   menu
 }
 
-// Returns the choice with the fewest comparisons that's no larger than today's.
-fn best_within(menu: [Choice], today: Choice) -> Choice {
-  menu.last_where(choice => choice.bytes <= today.bytes and choice.comparisons <= today.comparisons)
-    else today
+// Gives each library the choice with the fewest comparisons that's no larger than today's.
+fn trim(menus: [List<Choice>], today: [Choice]) -> List<Choice> {
+  require menus.size == today.size
+  claim bytes_of(result) <= bytes_of(today) and comparisons_of(result) <= comparisons_of(today)
+  claim result.size == today.size
+  claim every at, pick in result { pick == today[at] or menus[at].has(pick) }
+
+  var picks = List<Choice>()
+  for at, current in today {
+    invariant bytes_of(picks) <= bytes_of(today[..at])
+    invariant comparisons_of(picks) <= comparisons_of(today[..at])
+
+    best = menus[at].last_where(choice => {
+      choice.bytes <= current.bytes and choice.comparisons <= current.comparisons
+    })
+
+    picks.push(best else current)
+  }
+
+  picks
 }
 
 // A change to one library, which adds some bytes and saves some comparisons.
@@ -57,6 +94,10 @@ fn Upgrade.beats(self, other: Upgrade) -> Bool {
 
 fn spend(menus: [List<Choice>], start: [Choice], budget: Size) -> List<Choice> {
   require menus.size == start.size
+  claim if bytes_of(start) <= budget { bytes_of(result) <= budget }
+  claim comparisons_of(result) <= comparisons_of(start)
+  claim result.size == start.size
+  claim every at, pick in result { pick == start[at] or menus[at].has(pick) }
 
   var picks = copy start, spare = budget - total_bytes(start), queue = Heap<Upgrade>()
   for library, menu in menus {
@@ -66,6 +107,9 @@ fn spend(menus: [List<Choice>], start: [Choice], budget: Size) -> List<Choice> {
   }
 
   while queue.pop((a, b) => a.beats(b)) is some(queued) {
+    invariant spare == budget - bytes_of(picks) and (spare >= 0 or bytes_of(start) > budget)
+    invariant comparisons_of(picks) <= comparisons_of(start)
+
     // What was queued may no longer fit. Then the library's next best has to wait its own turn.
     library = queued.library
     upgrade = best_upgrade(library, menus[library], picks[library], spare) else continue
@@ -83,6 +127,13 @@ fn spend(menus: [List<Choice>], start: [Choice], budget: Size) -> List<Choice> {
 }
 
 fn best_upgrade(library: Size, menu: [Choice], from: Choice, spare: Int) -> Upgrade? {
+  claim if result is some(upgrade) {
+    menu.has(upgrade.to)
+      and upgrade.to.comparisons < from.comparisons
+      and upgrade.added == upgrade.to.bytes - from.bytes
+      and upgrade.added <= spare
+  }
+
   var best: Upgrade? = none
   for to in menu {
     (added, saved) = (to.bytes - from.bytes, from.comparisons - to.comparisons)

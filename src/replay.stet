@@ -11,17 +11,40 @@ pub data Lookup { place: Size?, comparisons: Int }
 // One program's start, with a lookup for each of its imports.
 pub data Startup { lookups: List<Lookup>, cost: Cost }
 
+// A section for each library, and a start for each program.
+pub data Replay { sections: List<Section>, startups: List<Startup> }
+
+pub fn run(libraries: [Library], sizes: [Sizes], programs: [Program]) -> Replay {
+  require sizes.size == libraries.size
+
+  // An import binds to the first library in order that exports it, or to none if none does. The
+  // answer doesn't mention `sizes`, so no choice of them can change a binding.
+  claim result.startups.size == programs.size
+  claim every number, program in programs {
+    lookups = result.startups[number].lookups
+    lookups.size == program.imports.size and every at, name in program.imports {
+      lookups[at].place == program.order.find_where(library => exports(libraries, library, name))
+    }
+  }
+
+  sections = build_sections(libraries, sizes)
+  startups = parallel.map(programs, program => start(sections, program))
+  Replay { sections, startups }
+}
+
 pub fn build_sections(libraries: [Library], sizes: [Sizes]) -> List<Section> {
   require sizes.size == libraries.size
+  claim result.size == libraries.size
+  claim every at, library in libraries {
+    every name: Name { has(result, at, name) == library.exports.has(name) }
+  }
 
   parallel.filled_by(libraries.size, at => Section.new(libraries[at].exports, sizes[at]))
 }
 
-pub fn start_all(sections: [Section], programs: [Program]) -> List<Startup> {
-  parallel.map(programs, program => start(sections, program))
-}
+fn start(sections: [Section], program: Program) -> Startup {
+  claim is_bound(sections, program, result.lookups)
 
-pub fn start(sections: [Section], program: Program) -> Startup {
   var lookups = List<Lookup>(), total = Cost {}
   lookups.reserve(program.imports.size)
   for name in program.imports {
@@ -35,7 +58,9 @@ pub fn start(sections: [Section], program: Program) -> Startup {
 }
 
 // Returns the place in `order` of the first library that has the name.
-pub fn bind(sections: [Section], order: [Size], name: Name, edit cost: Cost) -> Size? {
+fn bind(sections: [Section], order: [Size], name: Name, edit cost: Cost) -> Size? {
+  claim is_first(sections, order, name, result)
+
   for place, library in order {
     if sections[library].search(name, edit cost) is :found { return place }
   }
@@ -46,6 +71,8 @@ pub fn bind(sections: [Section], order: [Size], name: Name, edit cost: Cost) -> 
 // Returns the libraries after `place` that have the name too. The loader never looks at those, so
 // this search costs the program nothing.
 pub fn hidden_by(sections: [Section], order: [Size], name: Name, place: Size) -> List<Size> {
+  claim result == order[place + 1..].filter(library => has(sections, library, name))
+
   var unpaid = Cost {}, hidden = List<Size>()
   for library in order[place + 1..] {
     if sections[library].search(name, edit unpaid) is :found { hidden.push(library) }
@@ -67,5 +94,25 @@ pub fn trace_lookup(sections: [Section], order: [Size], name: Name) -> Trace {
     bound: place.map(at => order[at]),
     hidden: if place is some(at) { hidden_by(sections, order, name, at) } else { [] },
     misled: passed_over.filter(library => sections[library].filter.may_contain(name.hash)),
+  }
+}
+
+spec fn exports(libraries: [Library], library: Int, name: Name) -> Bool {
+  0 <= library < libraries.size and libraries[library].exports.has(name)
+}
+
+spec fn has(sections: [Section], library: Int, name: Name) -> Bool {
+  0 <= library < sections.size and sections[library].symbols.has(name)
+}
+
+spec fn is_first(sections: [Section], order: [Size], name: Name, place: Size?) -> Bool {
+  end = place else order.size
+  (place is none or end < order.size and has(sections, order[end], name))
+    and every earlier in 0..end { not has(sections, order[earlier], name) }
+}
+
+spec fn is_bound(sections: [Section], program: Program, lookups: [Lookup]) -> Bool {
+  lookups.size == program.imports.size and every at, name in program.imports {
+    is_first(sections, program.order, name, lookups[at].place)
   }
 }

@@ -4,9 +4,9 @@ import ./worlds { World }
 test "bindings, hidden definitions and comparisons match the model" (world: World) {
   text = world.manifest()
   distribution = manifest.parse(text)
-  libraries = distribution.libraries
-  sections = build_sections(libraries, distribution.sizes())
-  for at, startup in start_all(sections, distribution.programs) {
+  Replay { sections, startups } =
+    run(distribution.libraries, distribution.sizes(), distribution.programs)
+  for at, startup in startups {
     program = distribution.programs[at]
     expected = world.lookups(world.programs[at])
     expect startup.lookups.size == expected.size
