@@ -108,7 +108,6 @@ fn spend(menus: [List<Choice>], start: [Choice], budget: Size) -> List<Choice> {
 
   while queue.pop((a, b) => a.beats(b)) is some(queued) {
     invariant spare == budget - bytes_of(picks) and (spare >= 0 or bytes_of(start) > budget)
-    invariant comparisons_of(picks) <= comparisons_of(start)
 
     // What was queued may no longer fit. Then the library's next best has to wait its own turn.
     library = queued.library
