@@ -20,3 +20,23 @@
 5. Every hidden definition of an imported name is reported, and nothing else is called hidden.
 6. A saving that's promised is the saving that I get when I use those sizes.
 7. If today's sizes fit the budget, the suggested ones never cost more comparisons.
+
+## Other rules
+
+- A name that's repeated in a library's exports or a program's imports, or a library that's repeated
+  in an order, counts once, where it's first listed.
+- A library may be declared after a program that needs it. One that's never declared is a mistake in
+  the manifest, as is declaring a library or a program twice.
+- A manifest is UTF-8. Names are compared byte for byte, and can't hold a control character.
+- Symbols have no versions, none is weak, and a program exports nothing.
+- Each program starts once, and looks up all of its imports then. No lookup is cached.
+- Within a bucket, symbols are in the manifest's order. A filter's shift follows from its words, as
+  in GNU ld, and can't be set.
+- The limit of 2^20 words comes from the 32 bits of a hash. The limit of 2^24 buckets is ours, so
+  that a mistyped number can't ask for gigabytes.
+- The sizes that are tried are today's, filters of up to two words for each export, and 1 or a prime
+  number of buckets up to four for each export.
+- A budget that even one word and one bucket for each library would exceed is refused, with the
+  least that would do, and no report is printed.
+- `--top` cuts only the lists of slowest programs and names. Findings and changes are listed in full.
+- A name's cost in the report is its total over all programs. Ties keep the manifest's order.
