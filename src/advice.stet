@@ -1,7 +1,7 @@
 // Suggests sizes for every library.
 import ./forecast { Choice, forecast_all }
 import ./manifest { Manifest }
-import ./plan { BudgetTooSmall, choose, total_bytes, total_comparisons }
+import ./plan { BudgetTooSmall, bytes_of, choose, comparisons_of, total_bytes, total_comparisons }
 import ./replay { Startup }
 
 // Each list has one choice for each library.
@@ -13,6 +13,14 @@ pub data Change { library: Size, added: Int, saved: Int }
 // With no budget, the sections may take as many bytes as they do today.
 pub fn advise(distribution: Manifest, startups: [Startup], limit: Size?) -> Advice
     fails BudgetTooSmall {
+  claim if succeeds {
+    bytes_of(result.suggested) <= (limit else bytes_of(result.today))
+  }
+
+  claim if succeeds and bytes_of(result.today) <= result.budget {
+    comparisons_of(result.suggested) <= comparisons_of(result.today)
+  }
+
   forecasts = forecast_all(distribution, startups)
   today = forecasts.map(forecast => forecast.today)
   if total_comparisons(today) != startups.sum(startup => startup.cost.total()) {

@@ -35,9 +35,9 @@ pub fn choose(forecasts: [Forecast], budget: Size) -> List<Choice> fails BudgetT
   if rank(fresh) < rank(improved) { fresh } else { improved }
 }
 
-spec fn bytes_of(picks: [Choice]) -> Int { picks.sum(pick => Int(pick.bytes)) }
+pub spec fn bytes_of(picks: [Choice]) -> Int { picks.sum(pick => Int(pick.bytes)) }
 
-spec fn comparisons_of(picks: [Choice]) -> Int { picks.sum(pick => Int(pick.comparisons)) }
+pub spec fn comparisons_of(picks: [Choice]) -> Int { picks.sum(pick => Int(pick.comparisons)) }
 
 spec fn offers(forecast: Forecast, choice: Choice) -> Bool {
   choice == forecast.today or forecast.choices.has(choice)

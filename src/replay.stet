@@ -27,6 +27,10 @@ pub fn run(libraries: [Library], sizes: [Sizes], programs: [Program]) -> Replay 
     }
   }
 
+  claim every at, library in libraries {
+    every name: Name { has(result.sections, at, name) == library.exports.has(name) }
+  }
+
   sections = build_sections(libraries, sizes)
   startups = parallel.map(programs, program => start(sections, program))
   Replay { sections, startups }
