@@ -5,10 +5,26 @@ import ./sizes { BucketCount, Sizes, max_buckets }
 
 pub data Library { name: Text, exports: List<Name>, sizes: Sizes }
 
-// `order` has positions in the manifest's libraries. Neither list has repeats.
+// `order` has positions in the manifest's libraries.
 pub data Program { name: Text, order: List<Size>, imports: List<Name> }
 
-pub data Manifest { names: Names, libraries: List<Library>, programs: List<Program> }
+pub type Manifest {
+  pub readonly names: Names,
+  pub readonly libraries: List<Library>,
+  pub readonly programs: List<Program>,
+}
+  claim every library in @libraries { is_name_list(@names, library.exports) }
+  claim every program in @programs { is_name_list(@names, program.imports) }
+  claim every program in @programs { is_order(program.order, @libraries.size) }
+
+// The names all come from one table, so they compare as their spellings do, and none is repeated.
+pub spec fn is_name_list(names: Names, listed: [Name]) -> Bool {
+  listed.all_distinct(name => name.id) and every name in listed { names.has(name) }
+}
+
+pub spec fn is_order(order: [Size], libraries: Int) -> Bool {
+  order.all_distinct(library => library) and every library in order { library < libraries }
+}
 
 // The sizes that each library has today.
 pub fn Manifest.sizes(self) -> List<Sizes> { @libraries.map(library => library.sizes) }
@@ -89,6 +105,17 @@ type Parser {
   block_line: Int = 0,
   last_listed: List<Int> = [],  // For each name, the `block_line` of the last block that had it.
 }
+  claim every _, draft in @libraries { is_name_list(@names, draft.exports) }
+  claim every _, draft in @programs { is_name_list(@names, draft.imports) }
+  claim every name in @listed_in_block() { @is_marked(name) }
+
+spec fn Parser.listed_in_block(self) -> List<Name> {
+  if @block is :library and @libraries.get(@block_name) is some(draft) { return draft.exports }
+  if @block is :program and @programs.get(@block_name) is some(draft) { return draft.imports }
+  []
+}
+
+spec fn Parser.is_marked(self, name: Name) -> Bool { @last_listed.get(name.id) == @block_line }
 
 fn Parser.read_line(edit self, number: Int, keyword: Str, words: [Str]) fails Problem {
   from words
@@ -138,9 +165,20 @@ fn Parser.program(edit self, keyword: Str) -> edit ProgramDraft fails Problem {
 // Returns the names among these that the current block hasn't listed before.
 fn Parser.new_in_block(edit self, words: [Str]) -> List<Name> fails Problem {
   from words
+  claim identical(self, Parser { ..old self, names: @names, last_listed: @last_listed })
+  claim if succeeds { is_name_list(@names, @listed_in_block() + result) }
+  claim if succeeds {
+    every name in result { @is_marked(name) }
+  }
 
   var listed = List<Name>()
   for word in words {
+    invariant is_name_list(@names, listed)
+    invariant every name in listed { @is_marked(name) }
+    invariant every name in listed {
+      every earlier in @listed_in_block() { name.id != earlier.id }
+    }
+
     name = @names.intern(word) else fail Problem.too_many_names
     if name.id == @last_listed.size {
       check_printable(word)
@@ -156,6 +194,8 @@ fn Parser.new_in_block(edit self, words: [Str]) -> List<Name> fails Problem {
 fn Parser.finish(take self) -> Manifest fails BadLine {
   var libraries = List<Library>(), positions = Map<Text, Size>()
   for name, draft in take @libraries {
+    invariant every _, position in positions { position < libraries.size }
+
     positions[name] = libraries.size
     sizes = draft.sizes else Sizes.from_linker(draft.exports.size)
     libraries.push(Library { name, exports: draft.exports, sizes })
@@ -163,8 +203,12 @@ fn Parser.finish(take self) -> Manifest fails BadLine {
 
   var programs = List<Program>()
   for name, draft in take @programs {
+    invariant every program in programs { is_order(program.order, libraries.size) }
+
     var order = Set<Size>()
     for need in draft.needs {
+      invariant every position in order { position < libraries.size }
+
       position = positions.get(need.library)
         else fail BadLine { number: need.line, problem: :unknown_library(need.library) }
 

@@ -1,3 +1,5 @@
+import ./worlds { Picks, Words, spelling }
+
 fn spellings(manifest: Manifest, listed: [Name]) -> Text {
   listed.map(name => "{manifest.names.spelling(name)}").join(" ")
 }
@@ -47,6 +49,41 @@ test "a repeat counts once, where it's first listed" {
   expect spellings(manifest, manifest.programs[0].imports) == "y x"
 }
 
+// Each inner list is one line. A program is declared before each library, so that most `needs`
+// lines name a later one.
+data ModelPair { needs: List<Picks>, imports: List<Words>, exports: List<Words> }
+
+fn lines_of(keyword: Str, lines: [Words]) -> Text {
+  lines.map(words => "{keyword} {words.map(word => spelling(word)).join(" ")}\n").join("")
+}
+
+fn first_mentions(lines: [Words]) -> Text {
+  Set.of(lines.flat_map(words => words)).map(word => spelling(word)).join(" ")
+}
+
+test "each block gets all of its own lines, and no others" (pairs: [ModelPair; 4]) {
+  var text = ""
+  for at, pair in pairs {
+    text.add("program app{at}\n{lines_of("imports", pair.imports)}")
+    for picks in pair.needs {
+      text.add("needs {picks.map(pick => "lib{pick}").join(" ")}\n")
+    }
+
+    text.add("library lib{at}\n{lines_of("exports", pair.exports)}")
+  }
+
+  manifest = parse(text)
+  expect manifest.libraries.size == 4 and manifest.programs.size == 4
+  for at, pair in pairs {
+    (library, program) = (manifest.libraries[at], manifest.programs[at])
+    expect library.name == "lib{at}" and program.name == "app{at}"
+    expect spellings(manifest, library.exports) == first_mentions(pair.exports)
+    expect spellings(manifest, program.imports) == first_mentions(pair.imports)
+    expect program.order.map(position => manifest.libraries[position].name)
+      == Set.of(pair.needs.flat_map(picks => picks)).map(pick => "lib{pick}")
+  }
+}
+
 test "a byte order mark, CR LF and tabs aren't part of a name" {
   manifest = parse("\u{feff}library a\r\n\texports\tx\r\n")
   expect manifest.libraries[0].name == "a"
@@ -81,6 +118,9 @@ test sizes_complaint {
   "words=1048576 buckets=16777216"             => "none"
   "words=1"                                    => "line 2: expected sizes words=N buckets=N"
   "1 1"                                        => "line 2: expected sizes words=N buckets=N"
+  "words=1 1"                                  => "line 2: expected sizes words=N buckets=N"
+  "words=one buckets=1"                        => "line 2: words has to be a power of two from 1 to 1048576"
+  "words=1 buckets=-1"                         => "line 2: buckets has to be from 1 to 16777216"
   "words=0 buckets=1"                          => "line 2: words has to be a power of two from 1 to 1048576"
   "words=6 buckets=1"                          => "line 2: words has to be a power of two from 1 to 1048576"
   "words=2097152 buckets=1"                    => "line 2: words has to be a power of two from 1 to 1048576"
