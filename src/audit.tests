@@ -22,9 +22,10 @@ test "the findings match the model" (world: World) {
   (names, libraries, programs) = (distribution.names, distribution.libraries, distribution.programs)
   Replay { sections, startups } = replay.run(libraries, distribution.sizes(), programs)
 
-  expect missing_names(programs, startups).map(each => "{each.program} {names.spelling(each.name)}")
+  expect missing_names(distribution, startups)
+      .map(each => "{each.program} {names.spelling(each.name)}")
     == missing
-  expect hidden_definitions(sections, programs, startups).map(each => {
+  expect hidden_definitions(distribution, sections, startups).map(each => {
     "{each.program} {names.spelling(each.name)} {each.bound} {each.hidden}"
   }) == hidden
 

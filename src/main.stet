@@ -65,8 +65,8 @@ fn run_audit(distribution: Manifest, options: AuditOptions) -> u8 {
   programs = distribution.programs
   replay.Replay { sections, startups } =
     replay.run(distribution.libraries, distribution.sizes(), programs)
-  missing = audit.missing_names(programs, startups)
-  hidden = audit.hidden_definitions(sections, programs, startups)
+  missing = audit.missing_names(distribution, startups)
+  hidden = audit.hidden_definitions(distribution, sections, startups)
   advice = advise(distribution, startups, options.budget) catch too_small {
     fail Refused {
       message: "the budget is too small: the sections need at least {too_small.least} bytes",

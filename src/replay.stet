@@ -1,5 +1,6 @@
 // Replays the lookups that a loader makes as each program starts.
 import parallel
+import ./loader { binding, exporters, exports }
 import ./manifest { Library, Program }
 import ./names { Name }
 import ./section { Cost, Section }
@@ -19,17 +20,8 @@ pub fn run(libraries: [Library], sizes: [Sizes], programs: [Program]) -> Replay 
 
   // An import binds to the first library in order that exports it, or to none if none does. The
   // answer doesn't mention `sizes`, so no choice of them can change a binding.
-  claim result.startups.size == programs.size
-  claim every number, program in programs {
-    lookups = result.startups[number].lookups
-    lookups.size == program.imports.size and every at, name in program.imports {
-      lookups[at].place == program.order.find_where(library => exports(libraries, library, name))
-    }
-  }
-
-  claim every at, library in libraries {
-    every name: Name { has(result.sections, at, name) == library.exports.has(name) }
-  }
+  claim are_bound(libraries, programs, result.startups)
+  claim are_built(libraries, result.sections)
 
   sections = build_sections(libraries, sizes)
   startups = parallel.map(programs, program => start(sections, program))
@@ -38,10 +30,7 @@ pub fn run(libraries: [Library], sizes: [Sizes], programs: [Program]) -> Replay 
 
 pub fn build_sections(libraries: [Library], sizes: [Sizes]) -> List<Section> {
   require sizes.size == libraries.size
-  claim result.size == libraries.size
-  claim every at, library in libraries {
-    every name: Name { has(result, at, name) == library.exports.has(name) }
-  }
+  claim are_built(libraries, result)
 
   parallel.filled_by(libraries.size, at => Section.new(libraries[at].exports, sizes[at]))
 }
@@ -76,6 +65,9 @@ fn bind(sections: [Section], order: [Size], name: Name, edit cost: Cost) -> Size
 // this search costs the program nothing.
 pub fn hidden_by(sections: [Section], order: [Size], name: Name, place: Size) -> List<Size> {
   claim result == order[place + 1..].filter(library => has(sections, library, name))
+  claim every libraries: List<Library> {
+    if are_built(libraries, sections) { result == exporters(libraries, order[place + 1..], name) }
+  }
 
   var unpaid = Cost {}, hidden = List<Size>()
   for library in order[place + 1..] {
@@ -101,8 +93,20 @@ pub fn trace_lookup(sections: [Section], order: [Size], name: Name) -> Trace {
   }
 }
 
-spec fn exports(libraries: [Library], library: Int, name: Name) -> Bool {
-  0 <= library < libraries.size and libraries[library].exports.has(name)
+pub spec fn are_bound(libraries: [Library], programs: [Program], startups: [Startup]) -> Bool {
+  startups.size == programs.size and every number, program in programs {
+    lookups = startups[number].lookups
+    lookups.size == program.imports.size and every at, name in program.imports {
+      lookups[at].place == binding(libraries, program.order, name)
+    }
+  }
+}
+
+// Each library has a section with just its exports.
+pub spec fn are_built(libraries: [Library], sections: [Section]) -> Bool {
+  sections.size == libraries.size and every at, library in libraries {
+    every name: Name { has(sections, at, name) == library.exports.has(name) }
+  }
 }
 
 spec fn has(sections: [Section], library: Int, name: Name) -> Bool {

@@ -1,0 +1,25 @@
+// What a loader does, said as plainly as possible. Claims use these, and they're never run.
+import ./manifest { Library }
+import ./names { Name }
+
+pub spec fn exports(libraries: [Library], library: Int, name: Name) -> Bool {
+  0 <= library < libraries.size and libraries[library].exports.has(name)
+}
+
+// The place in `order` of the library that an import binds to.
+pub spec fn binding(libraries: [Library], order: [Size], name: Name) -> Int? {
+  order.find_where(library => exports(libraries, library, name))
+}
+
+// The libraries in `order` that export a name. The first is bound to, and hides the rest.
+pub spec fn exporters(libraries: [Library], order: [Size], name: Name) -> List<Size> {
+  order.filter(library => exports(libraries, library, name))
+}
+
+pub proof fn first_exporter_is_bound(libraries: [Library], order: [Size], name: Name) {
+  claim (binding(libraries, order, name) is none) == exporters(libraries, order, name).is_empty()
+  claim if binding(libraries, order, name) is some(place) {
+    exporters(libraries, order, name)
+      == [order[place]] + exporters(libraries, order[place + 1..], name)
+  }
+}
