@@ -14,12 +14,12 @@ pub data Hidden { program: Size, name: Name, bound: Size, hidden: List<Size> }
 pub data NameCost { name: Name, lookups: Int, comparisons: Int }
 
 // The libraries that the program needs and that export the name, in the program's order.
-pub spec fn candidates(distribution: Manifest, program: Int, name: Name) -> List<Size> {
+spec fn candidates(distribution: Manifest, program: Int, name: Name) -> List<Size> {
   listed = distribution.programs.get(program) else return []
   exporters(distribution.libraries, listed.order, name)
 }
 
-pub spec fn imports(distribution: Manifest, program: Int, name: Name) -> Bool {
+spec fn imports(distribution: Manifest, program: Int, name: Name) -> Bool {
   distribution.programs.get(program) is some(listed) and listed.imports.has(name)
 }
 
@@ -46,6 +46,13 @@ pub spec fn lists_hidden(distribution: Manifest, findings: [Hidden]) -> Bool {
         if candidates(distribution, program, name).size > 1 { mentions(findings, program, name) }
       }
     }
+}
+
+// Each import has exactly one library to come from.
+pub spec fn is_clean(distribution: Manifest) -> Bool {
+  every program, listed in distribution.programs {
+    every name in listed.imports { candidates(distribution, program, name).size == 1 }
+  }
 }
 
 spec fn is_hidden(distribution: Manifest, found: Hidden) -> Bool {

@@ -62,6 +62,21 @@ fn with_manifest<E>(file: cli.FileOrDash, action: fn(Manifest) -> u8 fails E) ->
 
 // Returns 1 if a name is missing or a definition is hidden.
 fn run_audit(distribution: Manifest, options: AuditOptions) -> u8 {
+  claim if succeeds {
+    result == if audit.is_clean(distribution) { 0 } else { 1 }
+  }
+
+  // The reports of what's missing and hidden are made from the right lists, and are printed.
+  claim before report.missing_names(_, listed) { audit.lists_missing(distribution, listed) }
+  claim before report.hidden_definitions(_, listed) { audit.lists_hidden(distribution, listed) }
+  claim if succeeds {
+    any report.missing_names(_, _) returned text { was_printed(text) }
+  }
+
+  claim if succeeds {
+    any report.hidden_definitions(_, _) returned text { was_printed(text) }
+  }
+
   programs = distribution.programs
   replay.Replay { sections, startups } =
     replay.run(distribution.libraries, distribution.sizes(), programs)
@@ -109,3 +124,7 @@ fn show_section(distribution: Manifest, name: Str, options: SectionOptions) -> u
 }
 
 fn print(output: [u8]) { io.with_stdout(add => add(output)) }
+
+spec fn was_printed(text: [u8]) -> Bool {
+  any print(output) returned _ { output == text }
+}
