@@ -100,6 +100,20 @@ fn run_audit(distribution: Manifest, options: AuditOptions) -> u8 {
 }
 
 fn show_lookups(distribution: Manifest, name: Str) -> u8 {
+  // The report is made from a true trace of each of that program's imports, and is printed.
+  claim before report.lookups(_, shown, listed) {
+    distribution.programs.has(shown)
+      and shown.name == name
+      and listed.size == shown.imports.size
+      and every at, wanted in shown.imports {
+        replay.is_trace(distribution.libraries, shown.order, wanted, listed[at])
+      }
+  }
+
+  claim if succeeds {
+    any report.lookups(_, _, _) returned text { was_printed(text) }
+  }
+
   program = distribution.programs.first_where(each => each.name == name)
     else fail Refused { message: "there's no program named {name}" }
 

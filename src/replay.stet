@@ -1,6 +1,6 @@
 // Replays the lookups that a loader makes as each program starts.
 import parallel
-import ./loader { binding, exporters, exports }
+import ./loader { binding, exporters, first_exporter_is_bound }
 import ./manifest { Library, Program }
 import ./names { Name }
 import ./section { Cost, Section }
@@ -81,6 +81,12 @@ pub fn hidden_by(sections: [Section], order: [Size], name: Name, place: Size) ->
 pub data Trace { name: Name, cost: Cost, bound: Size?, hidden: List<Size>, misled: List<Size> }
 
 pub fn trace_lookup(sections: [Section], order: [Size], name: Name) -> Trace {
+  claim every libraries: List<Library> {
+    if are_built(libraries, sections) { is_trace(libraries, order, name, result) }
+  } by {
+    first_exporter_is_bound(libraries, order, name)
+  }
+
   var cost = Cost {}
   place = bind(sections, order, name, edit cost)
   passed_over = order[..place else order.size]
@@ -107,6 +113,12 @@ pub spec fn are_built(libraries: [Library], sections: [Section]) -> Bool {
   sections.size == libraries.size and every at, library in libraries {
     every name: Name { has(sections, at, name) == library.exports.has(name) }
   }
+}
+
+// It binds to the first library that exports the name, and hides all the others that do.
+pub spec fn is_trace(libraries: [Library], order: [Size], name: Name, trace: Trace) -> Bool {
+  all = exporters(libraries, order, name)
+  trace.name == name and trace.bound == all.first() and trace.hidden == all[min(1, all.size)..]
 }
 
 spec fn has(sections: [Section], library: Int, name: Name) -> Bool {

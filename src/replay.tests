@@ -1,5 +1,5 @@
 import ./manifest
-import ./worlds { World }
+import ./worlds { World, spelling }
 
 test "bindings, hidden definitions and comparisons match the model" (world: World) {
   text = world.manifest()
@@ -23,6 +23,25 @@ test "bindings, hidden definitions and comparisons match the model" (world: Worl
       if lookup.place is some(place) {
         hidden = hidden_by(sections, program.order, program.imports[i], place)
         expect hidden.map(library => Int(library)) == expected[i].hidden.map(pick => Int(pick))
+      }
+    }
+  }
+}
+
+test "a trace matches the model in every part" (world: World) {
+  text = world.manifest()
+  distribution = manifest.parse(text)
+  sections = build_sections(distribution.libraries, distribution.sizes())
+  for at, program in distribution.programs {
+    for i, model in world.lookups(world.programs[at]) {
+      traced = trace_lookup(sections, program.order, program.imports[i])
+      expect distribution.names.spelling(traced.name) == spelling(model.word)
+      expect traced == Trace {
+        name: program.imports[i],
+        cost: Cost { filters: model.filters, hashes: model.hashes, names: model.names },
+        bound: model.library.map(pick => Size(pick)),
+        hidden: model.hidden.map(pick => Size(pick)),
+        misled: model.misled.map(pick => Size(pick)),
       }
     }
   }

@@ -17,10 +17,12 @@ pub data ModelProgram { needs: Picks, imports: Words }
 pub data World { libraries: [ModelLibrary; 4], programs: [ModelProgram; 3] }
 
 // `library` is where the import binds, and `hidden` has the later libraries that export it too.
+// `misled` has the earlier ones whose filters let it through.
 pub data ModelLookup {
   word: Word,
   library: Pick? = none,
   hidden: List<Pick> = [],
+  misled: List<Pick> = [],
   filters: Int = 0,
   hashes: Int = 0,
   names: Int = 0,
@@ -49,8 +51,11 @@ pub fn World.lookups(self, program: ModelProgram) -> List<ModelLookup> {
     for pick in Set.of(program.needs) {
       library = @libraries[pick]
       if lookup.library is none { library.count_search(edit lookup) }
-      if not library.exports.has(word) { continue }
-      if lookup.library is none { lookup.library = pick } else { lookup.hidden.push(pick) }
+      if library.exports.has(word) {
+        if lookup.library is none { lookup.library = pick } else { lookup.hidden.push(pick) }
+      } else if lookup.library is none and library.passes(word) {
+        lookup.misled.push(pick)
+      }
     }
 
     lookup
@@ -61,8 +66,7 @@ pub fn ModelLookup.comparisons(self) -> Int { @filters + @hashes + @names }
 
 fn ModelLibrary.count_search(self, edit lookup: ModelLookup) {
   lookup.filters += 1
-  set_bits = @exports.flat_map(word => filter_bits(word, @sizes.order))
-  if not filter_bits(lookup.word, @sizes.order).all(bit => set_bits.has(bit)) { return }
+  if not @passes(lookup.word) { return }
 
   for word in Set.of(@exports) {
     if hash(word) % @sizes.buckets != hash(lookup.word) % @sizes.buckets { continue }
@@ -70,6 +74,11 @@ fn ModelLibrary.count_search(self, edit lookup: ModelLookup) {
     if hash(word) / 2 == hash(lookup.word) / 2 { lookup.names += 1 }
     if word == lookup.word { return }
   }
+}
+
+fn ModelLibrary.passes(self, wanted: Word) -> Bool {
+  set_bits = @exports.flat_map(word => filter_bits(word, @sizes.order))
+  filter_bits(wanted, @sizes.order).all(bit => set_bits.has(bit))
 }
 
 // The positions of a word's two bits in the whole filter.
