@@ -1,7 +1,11 @@
 // Suggests sizes for every library.
 import ./forecast { Choice, forecast_all }
-import ./manifest { Manifest }
-import ./plan { BudgetTooSmall, bytes_of, choose, comparisons_of, total_bytes, total_comparisons }
+import ./loader { section_bytes }
+import ./manifest { Library, Manifest }
+import ./sizes { Sizes }
+import ./plan {
+  BudgetTooSmall, bytes_of, choose, comparisons_of, least_bytes, total_bytes, total_comparisons,
+}
 import ./replay { Startup }
 
 // Each list has one choice for each library.
@@ -13,9 +17,34 @@ pub data Change { library: Size, added: Int, saved: Int }
 // With no budget, the sections may take as many bytes as they do today.
 pub fn advise(distribution: Manifest, startups: [Startup], limit: Size?) -> Advice
     fails BudgetTooSmall {
-  claim if succeeds {
-    bytes_of(result.suggested) <= (limit else bytes_of(result.today))
+  spec libraries = distribution.libraries
+  spec today_bytes = libraries.sum(library => section_bytes(library.exports, library.sizes))
+  spec least =
+    libraries.sum(library => section_bytes(library.exports, Sizes { order: 0, buckets: 1 }))
+  spec asked = limit else today_bytes
+
+  // A budget is refused only if the smallest sizes don't fit, and so never if today's do.
+  claim if asked < least {
+    fails BudgetTooSmall(refusal) and refusal.least == least
+  } else {
+    succeeds
   }
+
+  claim if today_bytes <= asked { succeeds }
+
+  claim if succeeds {
+    result.budget == asked and bytes_of(result.suggested) <= asked
+  }
+
+  claim if succeeds {
+    are_measured(libraries, result.today) and are_measured(libraries, result.suggested)
+  }
+
+  claim if succeeds {
+    every at, library in libraries { result.today[at].sizes == library.sizes }
+  }
+
+  claim if succeeds { bytes_of(result.today) == today_bytes }
 
   claim if succeeds and bytes_of(result.today) <= result.budget {
     comparisons_of(result.suggested) <= comparisons_of(result.today)
@@ -23,6 +52,11 @@ pub fn advise(distribution: Manifest, startups: [Startup], limit: Size?) -> Advi
 
   forecasts = forecast_all(distribution, startups)
   today = forecasts.map(forecast => forecast.today)
+  prove every at, forecast in forecasts {
+    least_bytes([forecast.today] + forecast.choices)
+      == section_bytes(libraries[at].exports, Sizes { order: 0, buckets: 1 })
+  }
+
   if total_comparisons(today) != startups.sum(startup => startup.cost.total()) {
     panic("the forecast for today's sizes should match the replay")
   }
@@ -30,6 +64,13 @@ pub fn advise(distribution: Manifest, startups: [Startup], limit: Size?) -> Advi
   // The suggestion isn't replayed as well, since a tight budget can mean billions of comparisons.
   budget = limit else total_bytes(today)
   Advice { budget, today, suggested: choose(forecasts, budget) }
+}
+
+// There's one choice for each library, and its bytes are the length of the section that it gives.
+spec fn are_measured(libraries: [Library], picks: [Choice]) -> Bool {
+  picks.size == libraries.size and every at, pick in picks {
+    pick.bytes == section_bytes(libraries[at].exports, pick.sizes)
+  }
 }
 
 // First come the changes that cost nothing, then those that add bytes, with the best bargain first,

@@ -7,6 +7,7 @@
 import parallel
 import sorted/numbers { sort_u32s }
 import ./filter { Filter, Order, max_order }
+import ./loader { section_bytes }
 import ./manifest { Library, Manifest, Program }
 import ./replay { Startup }
 import ./section { bucket_of }
@@ -17,7 +18,24 @@ pub data Choice { sizes: Sizes, bytes: Size, comparisons: Size }
 
 pub data Forecast { today: Choice, choices: List<Choice> }
 
+pub spec fn Forecast.offers(self, choice: Choice) -> Bool {
+  choice == @today or @choices.has(choice)
+}
+
+// Each choice has its section's real length, and the choices include today's and the smallest.
+pub spec fn is_measured(library: Library, forecast: Forecast) -> Bool {
+  forecast.today.sizes == library.sizes
+    and forecast.choices.has(forecast.today)
+    and (any choice in forecast.choices { choice.sizes.order == 0 and choice.sizes.buckets == 1 })
+    and every choice in forecast.choices {
+      choice.bytes == section_bytes(library.exports, choice.sizes)
+    }
+}
+
 pub fn forecast_all(distribution: Manifest, startups: [Startup]) -> List<Forecast> {
+  claim result.size == distribution.libraries.size
+  claim every at, library in distribution.libraries { is_measured(library, result[at]) }
+
   libraries = distribution.libraries
   programs = distribution.programs
   var visits = List.filled(libraries.size, List<Visit>())
@@ -55,6 +73,8 @@ fn traffic(visits: [Visit], programs: [Program], startups: [Startup]) -> Traffic
 }
 
 fn forecast(library: Library, searches: Traffic) -> Forecast {
+  claim is_measured(library, result)
+
   exports = library.exports
   orders = orders_to_try(library)
   hits = exports.map(name => Repeated { hash: name.hash, times: searches.hits.get(name.id) else 0 })
@@ -67,10 +87,22 @@ fn forecast(library: Library, searches: Traffic) -> Forecast {
   names_in_many = name_comparisons(hits, groups, 0)
 
   var choices = List<Choice>()
-  for buckets in bucket_counts_to_try(library) {
+  for tried, buckets in bucket_counts_to_try(library) {
+    invariant tried == 0 or choices.first()?.sizes == Sizes { order: 0, buckets: 1 }
+    invariant tried > 0 or choices.is_empty()
+    invariant every choice in choices { choice.bytes == section_bytes(exports, choice.sizes) }
+
     hashes = hash_comparisons(hits, groups, buckets)
     names = if buckets == 1 { names_in_one } else { names_in_many }
     for at, order in orders {
+      invariant if tried == 0 and at == 0 {
+        choices.is_empty()
+      } else {
+        choices.first()?.sizes == Sizes { order: 0, buckets: 1 }
+      }
+
+      invariant every choice in choices { choice.bytes == section_bytes(exports, choice.sizes) }
+
       sizes = Sizes { order, buckets }
       comparisons = filter_tests + hashes.behind(at, groups) + names.behind(at, groups)
       choices.push(Choice { sizes, bytes: sizes.bytes(exports.size), comparisons })
@@ -152,6 +184,8 @@ fn name_comparisons(hits: [Repeated], groups: [Group], ignored_bits: Int) -> Tal
 
 // Every filter up to two words for each export, which rejects about 999 other names in 1,000.
 fn orders_to_try(library: Library) -> List<Order> {
+  claim result.first() == 0
+
   largest = min(u64(library.exports.size).bit_width(), max_order)
   var orders = List<Order>.filled_by(largest + 1, order => order)
   orders.push_unique(library.sizes.order)
@@ -160,6 +194,8 @@ fn orders_to_try(library: Library) -> List<Order> {
 
 // Up to four buckets for each export, where few exports still share one.
 fn bucket_counts_to_try(library: Library) -> List<BucketCount> {
+  claim result.first() == 1
+
   var counts = bucket_ladder.filter(count => count <= max(4 * library.exports.size, 1))
   counts.push_unique(library.sizes.buckets)
   counts

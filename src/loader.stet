@@ -1,6 +1,7 @@
 // What a loader does, said as plainly as possible. Claims use these, and they're never run.
 import ./manifest { Library }
 import ./names { Name }
+import ./sizes { Sizes }
 
 pub spec fn exports(libraries: [Library], library: Int, name: Name) -> Bool {
   0 <= library < libraries.size and libraries[library].exports.has(name)
@@ -22,4 +23,9 @@ pub proof fn first_exporter_is_bound(libraries: [Library], order: [Size], name: 
     exporters(libraries, order, name)
       == [order[place]] + exporters(libraries, order[place + 1..], name)
   }
+}
+
+// The length of a library's section. `is_encoded_length` in section.stet ties it to the real bytes.
+pub spec fn section_bytes(exported: [Name], sizes: Sizes) -> Int {
+  16 + (8 << sizes.order) + 4 * sizes.buckets + 4 * exported.size
 }

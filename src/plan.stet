@@ -13,12 +13,20 @@ pub fn total_comparisons(picks: [Choice]) -> Int { picks.sum(pick => Int(pick.co
 pub fn choose(forecasts: [Forecast], budget: Size) -> List<Choice> fails BudgetTooSmall {
   claim if succeeds { bytes_of(result) <= budget }
   claim if succeeds {
-    result.size == forecasts.size and every at, pick in result { offers(forecasts[at], pick) }
+    result.size == forecasts.size and every at, pick in result { forecasts[at].offers(pick) }
   }
 
   // If today's sizes fit, there's always a plan, and it's never worse than they are.
   claim if forecasts.sum(forecast => forecast.today.bytes) <= budget {
     succeeds and comparisons_of(result) <= forecasts.sum(forecast => forecast.today.comparisons)
+  }
+
+  // A budget is refused only if the smallest choices don't fit.
+  spec least = forecasts.sum(forecast => least_bytes([forecast.today] + forecast.choices))
+  claim if budget < least {
+    fails BudgetTooSmall(refusal) and refusal.least == least
+  } else {
+    succeeds
   }
 
   menus = forecasts.map(forecast => worthwhile(forecast))
@@ -39,16 +47,25 @@ pub spec fn bytes_of(picks: [Choice]) -> Int { picks.sum(pick => Int(pick.bytes)
 
 pub spec fn comparisons_of(picks: [Choice]) -> Int { picks.sum(pick => Int(pick.comparisons)) }
 
-spec fn offers(forecast: Forecast, choice: Choice) -> Bool {
-  choice == forecast.today or forecast.choices.has(choice)
+pub spec fn least_bytes(choices: [Choice]) -> Int {
+  claim every choice in choices { result <= choice.bytes }
+  claim choices.is_empty() or any choice in choices { result == choice.bytes }
+
+  last = choices.last() else return 0
+  if choices.size == 1 {
+    last.bytes
+  } else {
+    min(least_bytes(choices[..choices.size - 1]), last.bytes)
+  }
 }
 
 fn rank(picks: [Choice]) -> (Int, Int) { (total_comparisons(picks), total_bytes(picks)) }
 
 // Returns the choices that beat every smaller one, smallest first. Today's sizes win a tie.
 fn worthwhile(forecast: Forecast) -> List<Choice> {
-  claim every choice in result { offers(forecast, choice) }
+  claim every choice in result { forecast.offers(choice) }
   claim result.size > 0 and result[0].bytes <= forecast.today.bytes
+  claim result[0].bytes == least_bytes([forecast.today] + forecast.choices)
 
   var all = [forecast.today] + forecast.choices
   all.sort_by(choice => (choice.bytes, choice.comparisons))

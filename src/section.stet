@@ -8,6 +8,7 @@
 //
 // Symbols are numbered from 1, since ELF reserves 0.
 import ./filter { Filter, shift_for }
+import ./loader { section_bytes }
 import ./names { Name }
 import ./sizes { BucketCount, Sizes, max_buckets }
 
@@ -44,6 +45,8 @@ pub type Outcome = rejected | absent | found
 
 pub fn Section.new(exports: [Name], sizes: Sizes) -> Section {
   claim every name: Name { result.symbols.has(name) == exports.has(name) }
+  claim result.symbols.size == exports.size
+  claim result.filter.order == sizes.order and result.buckets.size == sizes.buckets
 
   var symbols = copy exports
   symbols.sort_by_int(name => bucket_of(name.hash, sizes.buckets))
@@ -102,7 +105,17 @@ fn Section.search_bucket(self, name: Name, edit cost: Cost) -> Outcome {
   }
 }
 
+pub proof fn is_encoded_length(exports: [Name], sizes: Sizes) {
+  claim if Section.new(exports, sizes) returns built and built.encode() returns bytes {
+    bytes.size == section_bytes(exports, sizes)
+  }
+
+  claim sizes.bytes(exports.size) == section_bytes(exports, sizes)
+}
+
 pub fn Section.encode(self) -> List<u8> {
+  claim result.size == 16 + 8 * @filter.words.size + 4 * @buckets.size + 4 * @hashes.size
+
   var bytes = List<u8>()
   for field in [@buckets.size, first_symbol, @filter.words.size, shift_for(@filter.order)] {
     bytes.put_le32(u32(field))
