@@ -1,4 +1,5 @@
 // What a loader does, said as plainly as possible. Claims use these, and they're never run.
+import ./filter { Order }
 import ./manifest { Library }
 import ./names { Name }
 import ./sizes { Sizes }
@@ -29,3 +30,20 @@ pub proof fn first_exporter_is_bound(libraries: [Library], order: [Size], name: 
 pub spec fn section_bytes(exported: [Name], sizes: Sizes) -> Int {
   16 + (8 << sizes.order) + 4 * sizes.buckets + 4 * exported.size
 }
+
+// Whether a filter of 2^order words lets a hash through: some export sets each of its two bits.
+pub spec fn passes(exported: [Name], order: Order, hash: u32) -> Bool {
+  is_set(exported, order, word_of(hash, order), hash % 64)
+    and is_set(exported, order, word_of(hash, order), second_bit(hash, order))
+}
+
+pub spec fn is_set(exported: [Name], order: Order, word: Int, bit: Int) -> Bool {
+  any name in exported {
+    word_of(name.hash, order) == word
+      and (name.hash % 64 == bit or second_bit(name.hash, order) == bit)
+  }
+}
+
+pub spec fn word_of(hash: u32, order: Order) -> Int { (hash >> 6) % (1 << order) }
+
+pub spec fn second_bit(hash: u32, order: Order) -> Int { (hash >> (6 + order)) % 64 }
