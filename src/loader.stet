@@ -2,7 +2,7 @@
 import ./filter { Order }
 import ./manifest { Library }
 import ./names { Name }
-import ./sizes { Sizes }
+import ./sizes { BucketCount, Sizes }
 
 pub spec fn exports(libraries: [Library], library: Int, name: Name) -> Bool {
   0 <= library < libraries.size and libraries[library].exports.has(name)
@@ -47,3 +47,25 @@ pub spec fn is_set(exported: [Name], order: Order, word: Int, bit: Int) -> Bool 
 pub spec fn word_of(hash: u32, order: Order) -> Int { (hash >> 6) % (1 << order) }
 
 pub spec fn second_bit(hash: u32, order: Order) -> Int { (hash >> (6 + order)) % 64 }
+
+// The comparisons in one search of a library with these exports and sizes.
+pub spec fn search_cost(exported: [Name], sizes: Sizes, name: Name) -> Int {
+  1
+    + if passes(exported, sizes.order, name.hash) {
+      walk_cost(exported, sizes.buckets, name)
+    } else {
+      0
+    }
+}
+
+// A search meets the exports in order, and stops after its own name.
+pub spec fn walk_cost(exported: [Name], buckets: BucketCount, name: Name) -> Int {
+  end = if exported.find_where(each => each == name) is some(at) { at + 1 } else { exported.size }
+  exported[..end].sum(met => meeting_cost(met.hash, name.hash, buckets))
+}
+
+// An export in another bucket costs nothing. One in the same bucket has its hash compared, and then
+// its name too if all but the lowest bits agree.
+pub spec fn meeting_cost(met: u32, wanted: u32, buckets: BucketCount) -> Int {
+  if met % buckets != wanted % buckets { 0 } else if met / 2 != wanted / 2 { 1 } else { 2 }
+}

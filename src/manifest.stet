@@ -1,6 +1,6 @@
 // Reads the text that lists a distribution's libraries and programs. README.md gives its format.
 import ./filter { Order, max_order }
-import ./names { Name, Names }
+import ./names { Name, Names, has_no_repeats }
 import ./sizes { BucketCount, Sizes, max_buckets }
 
 pub data Library { name: Text, exports: List<Name>, sizes: Sizes }
@@ -19,7 +19,7 @@ pub type Manifest {
 
 // The names all come from one table, so they compare as their spellings do, and none is repeated.
 pub spec fn is_name_list(names: Names, listed: [Name]) -> Bool {
-  listed.all_distinct(name => name.id) and every name in listed { names.has(name) }
+  has_no_repeats(listed) and every name in listed { names.has(name) }
 }
 
 pub spec fn is_order(order: [Size], libraries: Int) -> Bool {

@@ -3,6 +3,8 @@
 // Two names from one Names are equal exactly when they're spelled the same. The ids count from 0.
 pub data Name { id: u32, hash: u32 }
 
+pub spec fn has_no_repeats(listed: [Name]) -> Bool { listed.all_distinct(name => name.id) }
+
 // Every name that has been seen. It borrows the text that they were read from.
 pub type Names { by_spelling: Map<Str, Name>, spellings: List<Str> }
   claim every spelling, name in @by_spelling {

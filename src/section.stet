@@ -7,9 +7,11 @@
 //             replaced by a mark that's 1 for the last symbol of a bucket
 //
 // Symbols are numbered from 1, since ELF reserves 0.
+part proofs/section
+
 import ./filter { Filter, shift_for }
-import ./loader { section_bytes }
-import ./names { Name }
+import ./loader { meeting_cost, search_cost, section_bytes, walk_cost }
+import ./names { Name, has_no_repeats }
 import ./sizes { BucketCount, Sizes, max_buckets }
 
 const first_symbol = 1
@@ -30,10 +32,31 @@ pub type Section {
     0 <= start <= at and every before in start..at { not ends_bucket(@hashes[before]) }
   }
 
+  // A walk stays in its own bucket.
+  claim every bucket, first in @buckets {
+    first == 0 or is_in(@symbols, first - first_symbol, bucket, @buckets.size)
+  }
+  claim every at, name in @symbols {
+    ends_bucket(@hashes[at])
+      or is_in(@symbols, at + 1, bucket_of(name.hash, @buckets.size), @buckets.size)
+  }
+
+spec fn is_in(symbols: [Name], at: Int, bucket: Int, buckets: BucketCount) -> Bool {
+  0 <= at < symbols.size and bucket_of(symbols[at].hash, buckets) == bucket
+}
+
+// The comparisons that `search` makes.
+pub spec fn Section.cost_of(self, name: Name) -> Int {
+  1 + if @filter.may_contain(name.hash) { walk_cost(@symbols, @buckets.size, name) } else { 0 }
+}
+
 // The comparisons that a loader makes: with a filter's word, a stored hash, or a symbol's name.
 pub data Cost { filters: Int = 0, hashes: Int = 0, names: Int = 0 }
 
 pub fn Cost.total(self) -> Int { @filters + @hashes + @names }
+
+// The same, for claims, where it can't overflow.
+pub spec fn Cost.exact_total(self) -> Int { @filters + @hashes + @names }
 
 pub fn Cost.add(edit self, more: Cost) {
   @filters += more.filters
@@ -47,9 +70,19 @@ pub fn Section.new(exports: [Name], sizes: Sizes) -> Section {
   claim every name: Name { result.symbols.has(name) == exports.has(name) }
   claim result.symbols.size == exports.size
   claim result.filter.order == sizes.order and result.buckets.size == sizes.buckets
+  claim if has_no_repeats(exports) {
+    every name: Name { result.cost_of(name) == search_cost(exports, sizes, name) }
+  }
 
   var symbols = copy exports
   symbols.sort_by_int(name => bucket_of(name.hash, sizes.buckets))
+  prove every name: Name {
+    if has_no_repeats(exports) {
+      walk_cost(symbols, sizes.buckets, name) == walk_cost(exports, sizes.buckets, name)
+    }
+  } by {
+    if has_no_repeats(exports) { sorting_keeps_walk(symbols, exports, sizes.buckets, name) }
+  }
 
   homes = symbols.map(name => bucket_of(name.hash, sizes.buckets))
   hashes = List.filled_by(symbols.size, at => {
@@ -72,6 +105,8 @@ fn first_symbols(homes: [Size], count: BucketCount) -> List<u32> {
     0 <= start <= at and homes[start] == home
   }
 
+  claim every bucket, first in result { first == 0 or homes.get(first - first_symbol) == bucket }
+
   var buckets = List.filled(count, u32(0))
   for at, home in reverse homes { buckets[home] = u32(at + first_symbol) }
 
@@ -81,6 +116,7 @@ fn first_symbols(homes: [Size], count: BucketCount) -> List<u32> {
 // Looks for a name as the loader does, and adds the comparisons that it makes to `cost`.
 pub inline fn Section.search(self, name: Name, edit cost: Cost) -> Outcome {
   claim (result is :found) == @symbols.has(name)
+  claim cost.exact_total() == (old cost).exact_total() + @cost_of(name)
 
   cost.filters += 1
   if @filter.may_contain(name.hash) { @search_bucket(name, edit cost) } else { :rejected }
@@ -88,12 +124,22 @@ pub inline fn Section.search(self, name: Name, edit cost: Cost) -> Outcome {
 
 fn Section.search_bucket(self, name: Name, edit cost: Cost) -> Outcome {
   claim (result is :found) == @symbols.has(name)
+  claim cost.filters == old cost.filters
+  claim cost.hashes + cost.names
+    == old cost.hashes + old cost.names + walk_cost(@symbols, @buckets.size, name)
 
   first = @buckets[bucket_of(name.hash, @buckets.size)]
   if first == 0 { return :absent }
 
   var at = Int(first) - first_symbol
   loop {
+    invariant is_in(@symbols, at, bucket_of(name.hash, @buckets.size), @buckets.size)
+    invariant every before in 0..at { @symbols[before] != name }
+    invariant cost.hashes + cost.names
+      == old cost.hashes
+        + old cost.names
+        + @symbols[..at].sum(met => meeting_cost(met.hash, name.hash, @buckets.size))
+
     cost.hashes += 1
     if is_alike(@hashes[at], name.hash) {
       cost.names += 1
