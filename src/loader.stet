@@ -1,6 +1,6 @@
 // What a loader does, said as plainly as possible. Claims use these, and they're never run.
 import ./filter { Order }
-import ./manifest { Library }
+import ./manifest { Library, Program }
 import ./names { Name }
 import ./sizes { BucketCount, Sizes }
 
@@ -68,4 +68,27 @@ pub spec fn walk_cost(exported: [Name], buckets: BucketCount, name: Name) -> Int
 // its name too if all but the lowest bits agree.
 pub spec fn meeting_cost(met: u32, wanted: u32, buckets: BucketCount) -> Int {
   if met % buckets != wanted % buckets { 0 } else if met / 2 != wanted / 2 { 1 } else { 2 }
+}
+
+// The libraries that a lookup searches: those up to the one that it binds to, or else all of them.
+pub spec fn searched(libraries: [Library], order: [Size], name: Name) -> List<Size> {
+  if binding(libraries, order, name) is some(place) { order[..place + 1] } else { order }
+}
+
+// From here on, `sizes` has the sizes of each library, which needn't be today's.
+pub spec fn cost_in(libraries: [Library], sizes: [Sizes], library: Int, name: Name) -> Int {
+  if not (0 <= library < min(libraries.size, sizes.size)) { return 0 }
+  search_cost(libraries[library].exports, sizes[library], name)
+}
+
+pub spec fn lookup_cost(libraries: [Library], sizes: [Sizes], order: [Size], name: Name) -> Int {
+  searched(libraries, order, name).sum(library => cost_in(libraries, sizes, library, name))
+}
+
+pub spec fn start_cost(libraries: [Library], sizes: [Sizes], program: Program) -> Int {
+  program.imports.sum(name => lookup_cost(libraries, sizes, program.order, name))
+}
+
+pub spec fn total_cost(libraries: [Library], sizes: [Sizes], programs: [Program]) -> Int {
+  programs.sum(program => start_cost(libraries, sizes, program))
 }

@@ -1,8 +1,10 @@
 // Replays the lookups that a loader makes as each program starts.
 import parallel
-import ./loader { binding, exporters, first_exporter_is_bound }
+import ./loader {
+  binding, cost_in, exporters, first_exporter_is_bound, lookup_cost, searched, start_cost,
+}
 import ./manifest { Library, Program }
-import ./names { Name }
+import ./names { Name, has_no_repeats }
 import ./section { Cost, Section }
 import ./sizes { Sizes }
 
@@ -23,20 +25,54 @@ pub fn run(libraries: [Library], sizes: [Sizes], programs: [Program]) -> Replay 
   claim are_bound(libraries, programs, result.startups)
   claim are_built(libraries, result.sections)
 
+  // Each lookup and each start has the count that a loader would have at these sizes.
+  claim if every library in libraries { has_no_repeats(library.exports) } {
+    every number, program in programs {
+      is_counted(libraries, sizes, program, result.startups[number])
+    }
+  }
+
   sections = build_sections(libraries, sizes)
   startups = parallel.map(programs, program => start(sections, program))
+  prove every number, program in programs {
+    every at, name in program.imports {
+      if are_sized(libraries, sizes, sections) {
+        startups[number].lookups[at].comparisons
+          == lookup_cost(libraries, sizes, program.order, name)
+      }
+    }
+  } by {
+    if are_sized(libraries, sizes, sections) {
+      costs_agree(
+        libraries,
+        sizes,
+        sections,
+        program.order,
+        name,
+        startups[number].lookups[at].place,
+      )
+    }
+  }
+
   Replay { sections, startups }
 }
 
 pub fn build_sections(libraries: [Library], sizes: [Sizes]) -> List<Section> {
   require sizes.size == libraries.size
   claim are_built(libraries, result)
+  claim if every library in libraries { has_no_repeats(library.exports) } {
+    are_sized(libraries, sizes, result)
+  }
 
   parallel.filled_by(libraries.size, at => Section.new(libraries[at].exports, sizes[at]))
 }
 
 fn start(sections: [Section], program: Program) -> Startup {
   claim is_bound(sections, program, result.lookups)
+  claim result.cost.exact_total() == result.lookups.sum(lookup => lookup.comparisons)
+  claim every at, lookup in result.lookups {
+    lookup.comparisons == cost_up_to(sections, program.order, program.imports[at], lookup.place)
+  }
 
   var lookups = List<Lookup>(), total = Cost {}
   lookups.reserve(program.imports.size)
@@ -53,8 +89,12 @@ fn start(sections: [Section], program: Program) -> Startup {
 // Returns the place in `order` of the first library that has the name.
 fn bind(sections: [Section], order: [Size], name: Name, edit cost: Cost) -> Size? {
   claim is_first(sections, order, name, result)
+  claim cost.exact_total() == (old cost).exact_total() + cost_up_to(sections, order, name, result)
 
   for place, library in order {
+    invariant cost.exact_total()
+      == (old cost).exact_total() + order[..place].sum(each => cost_of(sections, each, name))
+
     if sections[library].search(name, edit cost) is :found { return place }
   }
 
@@ -115,6 +155,26 @@ pub spec fn are_built(libraries: [Library], sections: [Section]) -> Bool {
   }
 }
 
+// And a search of it costs what one should at that library's sizes.
+pub spec fn are_sized(libraries: [Library], sizes: [Sizes], sections: [Section]) -> Bool {
+  are_built(libraries, sections) and every at, section in sections {
+    every name: Name { section.cost_of(name) == cost_in(libraries, sizes, at, name) }
+  }
+}
+
+pub spec fn is_counted(
+  libraries: [Library],
+  sizes: [Sizes],
+  program: Program,
+  startup: Startup,
+) -> Bool {
+  startup.cost.exact_total() == start_cost(libraries, sizes, program)
+    and startup.lookups.size == program.imports.size
+    and every at, name in program.imports {
+      startup.lookups[at].comparisons == lookup_cost(libraries, sizes, program.order, name)
+    }
+}
+
 // It binds to the first library that exports the name, and hides all the others that do.
 pub spec fn is_trace(libraries: [Library], order: [Size], name: Name, trace: Trace) -> Bool {
   all = exporters(libraries, order, name)
@@ -123,6 +183,33 @@ pub spec fn is_trace(libraries: [Library], order: [Size], name: Name, trace: Tra
 
 spec fn has(sections: [Section], library: Int, name: Name) -> Bool {
   0 <= library < sections.size and sections[library].symbols.has(name)
+}
+
+spec fn cost_of(sections: [Section], library: Int, name: Name) -> Int {
+  if 0 <= library < sections.size { sections[library].cost_of(name) } else { 0 }
+}
+
+spec fn cost_up_to(sections: [Section], order: [Size], name: Name, place: Size?) -> Int {
+  end = min((place else order.size) + 1, order.size)
+  order[..end].sum(library => cost_of(sections, library, name))
+}
+
+proof fn costs_agree(
+  libraries: [Library],
+  sizes: [Sizes],
+  sections: [Section],
+  order: [Size],
+  name: Name,
+  place: Size?,
+) {
+  require are_sized(libraries, sizes, sections), place == binding(libraries, order, name)
+  claim cost_up_to(sections, order, name, place) == lookup_cost(libraries, sizes, order, name)
+
+  sum_same(
+    searched(libraries, order, name),
+    library => cost_of(sections, library, name),
+    library => cost_in(libraries, sizes, library, name),
+  )
 }
 
 spec fn is_first(sections: [Section], order: [Size], name: Name, place: Size?) -> Bool {
