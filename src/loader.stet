@@ -1,6 +1,8 @@
 // What a loader does, said as plainly as possible. Claims use these, and they're never run.
+part proofs/loader
+
 import ./filter { Order }
-import ./manifest { Library, Program }
+import ./manifest { Library, Program, is_order }
 import ./names { Name }
 import ./sizes { BucketCount, Sizes }
 
@@ -91,4 +93,29 @@ pub spec fn start_cost(libraries: [Library], sizes: [Sizes], program: Program) -
 
 pub spec fn total_cost(libraries: [Library], sizes: [Sizes], programs: [Program]) -> Int {
   programs.sum(program => start_cost(libraries, sizes, program))
+}
+
+// Those of a program's imports that are searched for in one library, whatever the sizes are.
+pub spec fn reaching(libraries: [Library], program: Program, library: Int) -> List<Name> {
+  program.imports.filter(name => is_among(searched(libraries, program.order, name), library))
+}
+
+pub spec fn is_among(order: [Size], library: Int) -> Bool {
+  any each in order { each == library }
+}
+
+pub spec fn searches_of(libraries: [Library], programs: [Program], library: Int) -> List<Name> {
+  programs.flat_map(program => reaching(libraries, program, library))
+}
+
+// All the comparisons that the programs make in one library, if it has these sizes.
+pub spec fn library_cost(
+  libraries: [Library],
+  programs: [Program],
+  library: Int,
+  sizes: Sizes,
+) -> Int {
+  if not (0 <= library < libraries.size) { return 0 }
+  searches_of(libraries, programs, library)
+    .sum(name => search_cost(libraries[library].exports, sizes, name))
 }
