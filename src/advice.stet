@@ -6,7 +6,7 @@ import ./sizes { Sizes }
 import ./plan {
   BudgetTooSmall, bytes_of, choose, comparisons_of, least_bytes, total_bytes, total_comparisons,
 }
-import ./replay { Startup }
+import ./replay { Startup, are_bound }
 
 // Each list has one choice for each library.
 pub data Advice { budget: Int, today: List<Choice>, suggested: List<Choice> }
@@ -17,6 +17,7 @@ pub data Change { library: Size, added: Int, saved: Int }
 // With no budget, the sections may take as many bytes as they do today.
 pub fn advise(distribution: Manifest, startups: [Startup], limit: Size?) -> Advice
     fails BudgetTooSmall {
+  proved require are_bound(distribution.libraries, distribution.programs, startups)
   spec libraries = distribution.libraries
   spec today_bytes = libraries.sum(library => section_bytes(library.exports, library.sizes))
   spec least =

@@ -4,12 +4,15 @@
 // that it exports passes any filter, and costs its depth in its bucket. Any other name costs the
 // whole of its bucket, if it passes the filter. So each filter and each bucket count is tried just
 // once, and the results are combined for every pair of the two.
+part proofs/traffic
+
 import parallel
 import sorted/numbers { sort_u32s }
 import ./filter { Filter, Order, max_order }
-import ./loader { section_bytes }
-import ./manifest { Library, Manifest, Program }
-import ./replay { Startup }
+import ./loader { binding, is_among, reaching, searched, searches_of, section_bytes }
+import ./manifest { Library, Manifest, is_order }
+import ./names { Name }
+import ./replay { Startup, are_bound }
 import ./section { bucket_of }
 import ./sizes { BucketCount, Sizes, max_buckets }
 
@@ -33,36 +36,90 @@ pub spec fn is_measured(library: Library, forecast: Forecast) -> Bool {
 }
 
 pub fn forecast_all(distribution: Manifest, startups: [Startup]) -> List<Forecast> {
+  proved require are_bound(distribution.libraries, distribution.programs, startups)
   claim result.size == distribution.libraries.size
   claim every at, library in distribution.libraries { is_measured(library, result[at]) }
 
-  libraries = distribution.libraries
-  programs = distribution.programs
-  var visits = List.filled(libraries.size, List<Visit>())
-  for program, each in programs {
-    for place, library in each.order { visits[library].push(Visit { program, place }) }
-  }
-
-  parallel.filled_by(libraries.size, at => {
-    forecast(libraries[at], traffic(visits[at], programs, startups))
+  visits = visits_by_library(distribution)
+  parallel.filled_by(distribution.libraries.size, at => {
+    forecast(distribution.libraries[at], traffic(distribution, startups, visits, at))
   })
 }
 
 // A program has the library at this place in its order.
 data Visit { program: Size, place: Size }
 
+fn visits_by_library(distribution: Manifest) -> List<List<Visit>> {
+  claim are_visits(distribution, result, distribution.programs.size)
+
+  var visits = List.filled(distribution.libraries.size, List<Visit>())
+  for program, each in distribution.programs {
+    invariant are_visits(distribution, visits, program)
+
+    spec earlier = visits
+    for place, library in each.order {
+      invariant visits.size == earlier.size
+      invariant every at in 0..visits.size {
+        if each.order[..place].find_where(seen => seen == at) is some(seen) {
+          visits[at] == earlier[at] + [Visit { program, place: seen }]
+        } else {
+          visits[at] == earlier[at]
+        }
+      }
+
+      visits[library].push(Visit { program, place })
+    }
+
+    prove every at in 0..visits.size { are_visits_to(distribution, visits[at], at) }
+    prove every at in 0..visits.size {
+      is_among(each.order, at) or reaching(distribution.libraries, each, at).is_empty()
+    }
+
+    prove every at in 0..visits.size {
+      searches_by(distribution, visits[at], at)
+        == searches_by(distribution, earlier[at], at) + reaching(distribution.libraries, each, at)
+    }
+  }
+
+  visits
+}
+
 // The searches of one library. `hits` counts them by the name's id, and `misses` is a sorted list
 // of hashes.
 data Traffic { hits: Map<u32, Int>, misses: List<u32> }
 
-fn traffic(visits: [Visit], programs: [Program], startups: [Startup]) -> Traffic {
+fn traffic(
+  distribution: Manifest,
+  startups: [Startup],
+  visits: [List<Visit>],
+  library: Size,
+) -> Traffic {
+  require library < distribution.libraries.size
+  proved require are_bound(distribution.libraries, distribution.programs, startups)
+  proved require are_visits(distribution, visits, distribution.programs.size)
+  spec libraries = distribution.libraries
+  spec exports = libraries[library].exports
+  claim is_traffic(exports, searches_of(libraries, distribution.programs, library), result)
+
   var hits = Map<u32, Int>(), misses = List<u32>()
-  for visit in visits {
+  for number, visit in visits[library] {
+    spec earlier = searches_by(distribution, visits[library][..number], library)
+
+    invariant are_hits(exports, earlier, hits) and misses == not_exported(exports, earlier)
+
+    program = distribution.programs[visit.program]
     lookups = startups[visit.program].lookups
-    for at, name in programs[visit.program].imports {
+    for at, name in program.imports {
+      spec so_far = earlier + program.imports[..at].filter(
+        each => is_among(searched(libraries, program.order, each), library)
+      )
+
+      invariant are_hits(exports, so_far, hits) and misses == not_exported(exports, so_far)
+
+      proof place_decides(libraries, program.order, visit.place, name)
       match lookups[at].place {
         some(place) if place < visit.place => {}
-        some(place) if place == visit.place => hits.increment(name.id)
+        some(place) if place == visit.place => hits.get_or_insert(name.id, 0) += 1
         else => misses.push(name.hash)
       }
     }
