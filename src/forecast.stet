@@ -4,7 +4,7 @@
 // that it exports passes any filter, and costs its depth in its bucket. Any other name costs the
 // whole of its bucket, if it passes the filter. So each filter and each bucket count is tried just
 // once, and the results are combined for every pair of the two.
-part proofs/traffic
+part proofs/tallies, proofs/traffic
 
 import parallel
 import sorted/numbers { sort_u32s }
@@ -178,27 +178,101 @@ data Repeated { hash: u32, times: Int }
 data Group { passes: u32, misses: List<Repeated> }
 
 fn group_misses(sorted_hashes: [u32], filters: [Filter]) -> List<Group> {
-  var by_passes = Map<u32, List<Repeated>>()
-  for run in sorted_hashes.chunks_by(hash => hash) {
-    hash = run[0]
-    var passes = u32(0)
-    for at, filter in filters { passes |= u32(Int(filter.may_contain(hash))) << at }
-    if passes != 0 {
-      by_passes.get_or_insert(passes, []).push(Repeated { hash, times: run.size })
+  claim every at, filter in filters {
+    every hits: List<Repeated> {
+      every meeting: Meeting {
+        grouped_meetings(hits, meeting, result, at)
+          == passed_meetings(hits, meeting, sorted_hashes, filter)
+      }
     }
   }
 
+  var by_passes = Map<u32, List<Repeated>>()
+  spec runs = sorted_hashes.chunks_by(hash => hash)
+  proof runs_are_even(sorted_hashes)
+  for number, run in sorted_hashes.chunks_by(hash => hash) {
+    invariant every at, filter in filters {
+      every hits: List<Repeated> {
+        every meeting: Meeting {
+          mapped_meetings(hits, meeting, by_passes, at)
+            == passed_meetings(hits, meeting, runs[..number].flat_map(done => done), filter)
+        }
+      }
+    }
+
+    spec earlier = by_passes
+    hash = run[0]
+    passes = filters_passed(filters, hash)
+    if passes != 0 {
+      add_miss(edit by_passes, passes, Repeated { hash, times: run.size })
+    }
+
+    prove every at, filter in filters {
+      every hits: List<Repeated> {
+        every meeting: Meeting {
+          mapped_meetings(hits, meeting, by_passes, at)
+            == mapped_meetings(hits, meeting, earlier, at)
+              + passed_meetings(hits, meeting, run, filter)
+        }
+      }
+    } by {
+      even_run(hits, meeting, run, filter)
+      prove mapped_meetings(hits, meeting, by_passes, at)
+        == mapped_meetings(hits, meeting, earlier, at)
+          + if_passing(passes, at, run.size * meetings(hits, meeting, hash))
+    }
+  }
+
+  prove runs.flat_map(run => run) == sorted_hashes
+  spec entries = by_passes.entry_list()
   var groups = List<Group>()
   for passes, misses in take by_passes { groups.push(Group { passes, misses }) }
+  prove groups.size == entries.size and every at, group in groups {
+    group.passes == entries[at].key and group.misses == entries[at].value
+  }
+
   groups
+}
+
+fn add_miss(edit by_passes: Map<u32, List<Repeated>>, passes: u32, miss: Repeated) {
+  claim every at in 0..32 {
+    every hits: List<Repeated> {
+      every meeting: Meeting {
+        mapped_meetings(hits, meeting, by_passes, at)
+          == mapped_meetings(hits, meeting, old by_passes, at)
+            + if_passing(passes, at, miss.times * meetings(hits, meeting, miss.hash))
+      }
+    }
+  } by {
+    one_more_miss(hits, meeting, (old by_passes).get(passes) else [], miss)
+  }
+
+  by_passes.get_or_insert(passes, []).push(miss)
+}
+
+fn filters_passed(filters: [Filter], hash: u32) -> u32 {
+  claim filters.size <= 32
+  claim every at, filter in filters { has_bit32(result, at) == filter.may_contain(hash) }
+
+  var passes = u32(0)
+  for at, filter in filters { passes |= u32(Int(filter.may_contain(hash))) << at }
+  passes
 }
 
 // Comparisons for the hits, and for each group of misses if it gets past the filter.
 data Tally { hits: Int, groups: List<Int> }
 
 fn Tally.behind(self, filter: Size, groups: [Group]) -> Int {
+  claim result
+    == @hits + range_list(0, groups.size)
+      .sum(at => if_passing(groups[at].passes, filter, @groups.get(at) else 0))
+
   var total = @hits
   for at, group in groups {
+    invariant total
+      == @hits + range_list(0, at)
+        .sum(done => if_passing(groups[done].passes, filter, @groups.get(done) else 0))
+
     if (group.passes >> filter) & 1 == 1 { total += @groups[at] }
   }
 
@@ -207,8 +281,16 @@ fn Tally.behind(self, filter: Size, groups: [Group]) -> Int {
 
 // `hits` has every export, in the order that a bucket keeps them.
 fn hash_comparisons(hits: [Repeated], groups: [Group], buckets: BucketCount) -> Tally {
+  claim is_tally(hits, :same_bucket(buckets), groups, result)
+
   var depths = List.filled(buckets, u32(0)), for_hits = 0
-  for hit in hits {
+  for at, hit in hits {
+    invariant depths.size == buckets and every hash: u32 {
+      depths[bucket_of(hash, buckets)] == meetings(hits[..at], :same_bucket(buckets), hash)
+    }
+
+    invariant for_hits == hit_meetings(hits, :same_bucket(buckets), at)
+
     edit depth = depths[bucket_of(hit.hash, buckets)]
     depth += 1
     for_hits += hit.times * depth
@@ -224,8 +306,17 @@ fn hash_comparisons(hits: [Repeated], groups: [Group], buckets: BucketCount) -> 
 
 // Counts the exports that each search meets with its own hash, ignoring this many low bits.
 fn name_comparisons(hits: [Repeated], groups: [Group], ignored_bits: Int) -> Tally {
+  require 0 <= ignored_bits < 32
+  claim is_tally(hits, :alike(ignored_bits), groups, result)
+
   var alike = Map<u32, Int>(), for_hits = 0
-  for hit in hits {
+  for at, hit in hits {
+    invariant every hash: u32 {
+      (alike.get(hash >> ignored_bits) else 0) == meetings(hits[..at], :alike(ignored_bits), hash)
+    }
+
+    invariant for_hits == hit_meetings(hits, :alike(ignored_bits), at)
+
     edit count = alike.get_or_insert(hit.hash >> ignored_bits, 0)
     count += 1
     for_hits += hit.times * count
