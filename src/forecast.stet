@@ -4,14 +4,17 @@
 // that it exports passes any filter, and costs its depth in its bucket. Any other name costs the
 // whole of its bucket, if it passes the filter. So each filter and each bucket count is tried just
 // once, and the results are combined for every pair of the two.
-part proofs/tallies, proofs/traffic
+part proofs/forecast, proofs/tallies, proofs/traffic
 
 import parallel
 import sorted/numbers { sort_u32s }
 import ./filter { Filter, Order, max_order }
-import ./loader { binding, is_among, reaching, searched, searches_of, section_bytes }
+import ./loader {
+  binding, is_among, library_cost, meeting_cost, reaching, search_cost, searched, searches_of,
+  section_bytes,
+}
 import ./manifest { Library, Manifest, is_order }
-import ./names { Name }
+import ./names { Name, has_no_repeats }
 import ./replay { Startup, are_bound }
 import ./section { bucket_of }
 import ./sizes { BucketCount, Sizes, max_buckets }
@@ -39,6 +42,12 @@ pub fn forecast_all(distribution: Manifest, startups: [Startup]) -> List<Forecas
   proved require are_bound(distribution.libraries, distribution.programs, startups)
   claim result.size == distribution.libraries.size
   claim every at, library in distribution.libraries { is_measured(library, result[at]) }
+  claim every at, forecast in result {
+    every choice in forecast.choices {
+      choice.comparisons
+        == library_cost(distribution.libraries, distribution.programs, at, choice.sizes)
+    }
+  }
 
   visits = visits_by_library(distribution)
   parallel.filled_by(distribution.libraries.size, at => {
@@ -86,7 +95,7 @@ fn visits_by_library(distribution: Manifest) -> List<List<Visit>> {
 
 // The searches of one library. `hits` counts them by the name's id, and `misses` is a sorted list
 // of hashes.
-data Traffic { hits: Map<u32, Int>, misses: List<u32> }
+data Traffic { hits: Map<u32, Int>, misses: List<u32>, names: ProofOnly<List<Name>> }
 
 fn traffic(
   distribution: Manifest,
@@ -99,7 +108,8 @@ fn traffic(
   proved require are_visits(distribution, visits, distribution.programs.size)
   spec libraries = distribution.libraries
   spec exports = libraries[library].exports
-  claim is_traffic(exports, searches_of(libraries, distribution.programs, library), result)
+  claim result.names == searches_of(libraries, distribution.programs, library)
+  claim is_traffic(exports, result)
 
   var hits = Map<u32, Int>(), misses = List<u32>()
   for number, visit in visits[library] {
@@ -126,16 +136,23 @@ fn traffic(
   }
 
   sort_u32s(edit misses)
-  Traffic { hits, misses }
+  Traffic {
+    hits,
+    misses,
+    names: proof_only(searches_of(libraries, distribution.programs, library)),
+  }
 }
 
 fn forecast(library: Library, searches: Traffic) -> Forecast {
+  proved require has_no_repeats(library.exports) and is_traffic(library.exports, searches)
   claim is_measured(library, result)
+  claim every choice in result.choices { is_exact(library.exports, searches.names, choice) }
 
   exports = library.exports
   orders = orders_to_try(library)
   hits = exports.map(name => Repeated { hash: name.hash, times: searches.hits.get(name.id) else 0 })
-  groups = group_misses(searches.misses, orders.map(order => Filter.new(exports, order)))
+  filters = orders.map(order => Filter.new(exports, order))
+  groups = group_misses(searches.misses, filters)
   filter_tests = hits.sum(hit => hit.times) + searches.misses.size
 
   // A name is compared where 31 bits of the hashes agree. Hashes that differ in the other bit only
@@ -147,7 +164,7 @@ fn forecast(library: Library, searches: Traffic) -> Forecast {
   for tried, buckets in bucket_counts_to_try(library) {
     invariant tried == 0 or choices.first()?.sizes == Sizes { order: 0, buckets: 1 }
     invariant tried > 0 or choices.is_empty()
-    invariant every choice in choices { choice.bytes == section_bytes(exports, choice.sizes) }
+    invariant every choice in choices { is_exact(exports, searches.names, choice) }
 
     hashes = hash_comparisons(hits, groups, buckets)
     names = if buckets == 1 { names_in_one } else { names_in_many }
@@ -158,10 +175,12 @@ fn forecast(library: Library, searches: Traffic) -> Forecast {
         choices.first()?.sizes == Sizes { order: 0, buckets: 1 }
       }
 
-      invariant every choice in choices { choice.bytes == section_bytes(exports, choice.sizes) }
+      invariant every choice in choices { is_exact(exports, searches.names, choice) }
 
       sizes = Sizes { order, buckets }
       comparisons = filter_tests + hashes.behind(at, groups) + names.behind(at, groups)
+      proof searches_add_up(exports, searches.names, hits, searches.misses, sizes, filters[at])
+      prove comparisons == searches.names.sum(name => search_cost(exports, sizes, name))
       choices.push(Choice { sizes, bytes: sizes.bytes(exports.size), comparisons })
     }
   }
@@ -263,6 +282,14 @@ fn filters_passed(filters: [Filter], hash: u32) -> u32 {
 data Tally { hits: Int, groups: List<Int> }
 
 fn Tally.behind(self, filter: Size, groups: [Group]) -> Int {
+  claim every hits: List<Repeated> {
+    every meeting: Meeting {
+      if is_tally(hits, meeting, groups, self) {
+        result == @hits + grouped_meetings(hits, meeting, groups, filter)
+      }
+    }
+  }
+
   claim result
     == @hits + range_list(0, groups.size)
       .sum(at => if_passing(groups[at].passes, filter, @groups.get(at) else 0))

@@ -37,9 +37,9 @@ spec fn are_hits(exports: [Name], searches: [Name], hits: Map<u32, Int>) -> Bool
   every name in exports { (hits.get(name.id) else 0) == searches.count_of(name) }
 }
 
-spec fn is_traffic(exports: [Name], searches: [Name], traffic: Traffic) -> Bool {
-  are_hits(exports, searches, traffic.hits)
-    and is_permutation(traffic.misses, not_exported(exports, searches))
+spec fn is_traffic(exports: [Name], traffic: Traffic) -> Bool {
+  are_hits(exports, traffic.names, traffic.hits)
+    and is_permutation(traffic.misses, not_exported(exports, traffic.names))
 }
 
 // Where a name binds says whether it reaches a library, and whether it's found there.
