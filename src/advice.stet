@@ -1,6 +1,6 @@
 // Suggests sizes for every library.
 import ./forecast { Choice, forecast_all }
-import ./loader { section_bytes }
+import ./loader { library_cost, section_bytes, total_by_library, total_cost }
 import ./manifest { Library, Manifest }
 import ./sizes { Sizes }
 import ./plan {
@@ -51,6 +51,25 @@ pub fn advise(distribution: Manifest, startups: [Startup], limit: Size?) -> Advi
     comparisons_of(result.suggested) <= comparisons_of(result.today)
   }
 
+  // The comparisons are those that a loader would make, in each library and in all.
+  claim if succeeds {
+    are_exact(distribution, result.today) and are_exact(distribution, result.suggested)
+  }
+
+  claim if succeeds {
+    comparisons_of(result.today)
+      == total_cost(libraries, sizes_of(result.today), distribution.programs)
+  } by {
+    if succeeds { picks_add_up(distribution, result.today) }
+  }
+
+  claim if succeeds {
+    comparisons_of(result.suggested)
+      == total_cost(libraries, sizes_of(result.suggested), distribution.programs)
+  } by {
+    if succeeds { picks_add_up(distribution, result.suggested) }
+  }
+
   forecasts = forecast_all(distribution, startups)
   today = forecasts.map(forecast => forecast.today)
   prove every at, forecast in forecasts {
@@ -74,9 +93,60 @@ spec fn are_measured(libraries: [Library], picks: [Choice]) -> Bool {
   }
 }
 
+spec fn are_exact(distribution: Manifest, picks: [Choice]) -> Bool {
+  picks.size == distribution.libraries.size and every at, pick in picks {
+    pick.comparisons == library_cost(distribution.libraries, distribution.programs, at, pick.sizes)
+  }
+}
+
+spec fn sizes_of(picks: [Choice]) -> List<Sizes> { picks.map(pick => pick.sizes) }
+
+proof fn picks_add_up(distribution: Manifest, picks: [Choice]) {
+  require are_exact(distribution, picks)
+  claim comparisons_of(picks)
+    == total_cost(distribution.libraries, sizes_of(picks), distribution.programs)
+
+  total_by_library(distribution.libraries, sizes_of(picks), distribution.programs)
+}
+
+// Someone takes the advice for some or all of the libraries, and replays the lookups. They get just
+// the bytes and the comparisons that they were promised, and every import binds as it did.
+pub proof fn keeps_its_promise(
+  distribution: Manifest,
+  startups: [Startup],
+  limit: Size?,
+  taken: [Choice],
+) {
+  spec libraries = distribution.libraries
+
+  require are_bound(libraries, distribution.programs, startups), taken.size == libraries.size
+
+  claim if advise(distribution, startups, limit) returns advice
+      and (every at, pick in taken { pick == advice.today[at] or pick == advice.suggested[at] })
+      and replay.run(libraries, sizes_of(taken), distribution.programs) returns after {
+    after.startups.sum(startup => startup.cost.exact_total()) == comparisons_of(taken)
+      and (every at, section in after.sections {
+        if section.encode() returns bytes { bytes.size == taken[at].bytes }
+      })
+      and every program, startup in startups {
+        every at, lookup in startup.lookups {
+          after.startups[program].lookups[at].place == lookup.place
+        }
+      }
+  }
+
+  if are_exact(distribution, taken) { picks_add_up(distribution, taken) }
+}
+
 // First come the changes that cost nothing, then those that add bytes, with the best bargain first,
 // and last those that give up comparisons to pay for them.
 pub fn Advice.changes(self) -> List<Change> {
+  // Each library whose sizes differ is listed with the differences that they make, and no other is.
+  claim every change in result { @is_true(change) }
+  claim every library, new in @suggested {
+    new.sizes == @today[library].sizes or any change in result { change.library == library }
+  }
+
   var changes = List<Change>()
   for library, new in @suggested {
     current = @today[library]
@@ -95,6 +165,14 @@ pub fn Advice.changes(self) -> List<Change> {
       (if change.saved < 0 { 2 } else { 0 }, F64(-change.saved))
     }
   })
+}
+
+spec fn Advice.is_true(self, change: Change) -> Bool {
+  @today.get(change.library) is some(current)
+    and @suggested.get(change.library) is some(new)
+    and new.sizes != current.sizes
+    and change.added == new.bytes - current.bytes
+    and change.saved == current.comparisons - new.comparisons
 }
 
 pub fn Change.saved_per_byte(self) -> F64? {

@@ -77,6 +77,18 @@ fn run_audit(distribution: Manifest, options: AuditOptions) -> u8 {
     any report.hidden_definitions(_, _) returned text { was_printed(text) }
   }
 
+  // So is the advice, which is for the budget that was asked for.
+  claim before advise(_, _, limit) { limit == options.budget }
+  claim before report.suggestions(_, shown) { last advise returned given and shown == given }
+  claim if succeeds {
+    any report.suggestions(_, _) returned text { was_printed(text) }
+  }
+
+  // The replay is at today's sizes.
+  claim before replay.run(_, sizes, _) {
+    sizes == distribution.libraries.map(library => library.sizes)
+  }
+
   programs = distribution.programs
   replay.Replay { sections, startups } =
     replay.run(distribution.libraries, distribution.sizes(), programs)

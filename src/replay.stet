@@ -1,7 +1,8 @@
 // Replays the lookups that a loader makes as each program starts.
 import parallel
 import ./loader {
-  binding, cost_in, exporters, first_exporter_is_bound, lookup_cost, searched, start_cost,
+  binding, cost_in, exporters, first_exporter_is_bound, lookup_cost, searched, section_bytes,
+  start_cost,
 }
 import ./manifest { Library, Program }
 import ./names { Name, has_no_repeats }
@@ -24,6 +25,9 @@ pub fn run(libraries: [Library], sizes: [Sizes], programs: [Program]) -> Replay 
   // answer doesn't mention `sizes`, so no choice of them can change a binding.
   claim are_bound(libraries, programs, result.startups)
   claim are_built(libraries, result.sections)
+  claim every at, library in libraries {
+    result.sections[at].length() == section_bytes(library.exports, sizes[at])
+  }
 
   // Each lookup and each start has the count that a loader would have at these sizes.
   claim if every library in libraries { has_no_repeats(library.exports) } {
@@ -60,6 +64,10 @@ pub fn run(libraries: [Library], sizes: [Sizes], programs: [Program]) -> Replay 
 pub fn build_sections(libraries: [Library], sizes: [Sizes]) -> List<Section> {
   require sizes.size == libraries.size
   claim are_built(libraries, result)
+  claim every at, library in libraries {
+    result[at].length() == section_bytes(library.exports, sizes[at])
+  }
+
   claim if every library in libraries { has_no_repeats(library.exports) } {
     are_sized(libraries, sizes, result)
   }

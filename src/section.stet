@@ -45,6 +45,11 @@ spec fn is_in(symbols: [Name], at: Int, bucket: Int, buckets: BucketCount) -> Bo
   0 <= at < symbols.size and bucket_of(symbols[at].hash, buckets) == bucket
 }
 
+// The number of bytes that `encode` writes.
+pub spec fn Section.length(self) -> Int {
+  16 + 8 * @filter.words.size + 4 * @buckets.size + 4 * @hashes.size
+}
+
 // The comparisons that `search` makes.
 pub spec fn Section.cost_of(self, name: Name) -> Int {
   1 + if @filter.may_contain(name.hash) { walk_cost(@symbols, @buckets.size, name) } else { 0 }
@@ -160,7 +165,7 @@ pub proof fn is_encoded_length(exports: [Name], sizes: Sizes) {
 }
 
 pub fn Section.encode(self) -> List<u8> {
-  claim result.size == 16 + 8 * @filter.words.size + 4 * @buckets.size + 4 * @hashes.size
+  claim result.size == @length()
 
   var bytes = List<u8>()
   for field in [@buckets.size, first_symbol, @filter.words.size, shift_for(@filter.order)] {
