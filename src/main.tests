@@ -1,5 +1,6 @@
 // These tests run the real main on a simulated machine.
 import server/scenarios { CommandResult, run_command, start_command }
+import ./worlds { Extra, ModelSizes, Pick, World, spelling }
 
 const meadow: [u8] = embed "../examples/meadow.txt"
 
@@ -166,5 +167,119 @@ test "a reader that goes away ends the tool with 141" with scenarios {
     process = start_command("section meadow libbase.so.1")
     process.close_output()
     expect process.wait_for_exit(1m) == 141
+  })
+}
+
+// The claims stop at the text, so the tests below read it back and compare it with the model.
+
+fn unpadded(line: Str) -> Text { line.words().map(word => "{word}").join(" ") }
+
+// The paragraph of a report that begins with this title, by lines.
+fn paragraph(report: Str, title: Str) -> List<Text> {
+  found = report.split_text("\n\n").first_where(each => each.starts_with(title))
+    else panic("there's no {title}")
+  found.lines().map(line => unpadded(line))
+}
+
+fn number(cell: Str) -> Int {
+  cell.replace(",", "").to_int() else panic("{cell} isn't a number")
+}
+
+fn count_or_none(count: Int) -> Text {
+  if count == 0 { "none" } else { "{count}" }
+}
+
+fn library_list(picks: [Pick]) -> Text { picks.map(pick => "lib{pick}").join(", ") }
+
+test "the printed findings and the exit code match the model" (world: World) with scenarios {
+  var missing = List<Text>(), hidden = List<Text>(), definitions = 0
+  for at, program in world.programs {
+    for lookup in world.lookups(program) {
+      name = spelling(lookup.word)
+      if lookup.library is none { missing.push("app{at}: {name}") }
+      if lookup.library is some(bound) and not lookup.hidden.is_empty() {
+        hidden.push("app{at}: {name} from lib{bound} hides {library_list(lookup.hidden)}")
+        definitions += lookup.hidden.size
+      }
+    }
+  }
+
+  with_tool(() => {
+    // --top mustn't cut the findings short.
+    audited = run_command("audit - --top 1", input: world.manifest())
+    expect paragraph(audited.stdout, "Missing")
+      == ["Missing names: {count_or_none(missing.size)}"] + missing
+    expect paragraph(audited.stdout, "Hidden")
+      == ["Hidden definitions: {count_or_none(definitions)}"] + hidden
+    expect audited.exit_code == if missing.is_empty() and hidden.is_empty() { 0 } else { 1 }
+  })
+}
+
+test "each printed suggestion does in the model what its row says" (world: World, extra: Extra?)
+    with scenarios {
+  least = world.least_bytes()
+  budget = extra.map(bytes => least + bytes) else world.bytes()
+  option = if extra is none { "" } else { " --budget {budget}" }
+  with_tool(() => {
+    audited = run_command("audit - --top 1{option}", input: world.manifest())
+    if budget < least {
+      expect audited == refusal("the budget is too small: the sections need at least {least} bytes")
+      return
+    }
+
+    var after = copy world
+    for row in paragraph(audited.stdout, "Suggested").filter(line => line.contains("=")) {
+      cells = row.words().list()
+      [name, old_words, old_buckets, words, buckets] =
+        cells.last_items(5) else panic("a row is short")
+      library = number(name.trim_prefix("lib"))
+      before = copy after
+      current = before.libraries[library].sizes
+      expect "{old_words} {old_buckets}" == "words={1 << current.order} buckets={current.buckets}"
+      after.libraries[library].sizes = ModelSizes {
+        order: u64(number(words.trim_prefix("words="))).trailing_zeros(),
+        buckets: number(buckets.trim_prefix("buckets=")),
+      }
+
+      expect number(cells[0]) == before.comparisons() - after.comparisons()
+      expect number(cells[1]) == after.bytes() - before.bytes()
+    }
+
+    expect after.bytes() <= budget
+    expect paragraph(audited.stdout, "Budget") == [
+      "Budget: {budget.with_commas()} bytes",
+      "bytes comparisons",
+      "today {world.bytes().with_commas()} {world.comparisons().with_commas()}",
+      "suggested {after.bytes().with_commas()} {after.comparisons().with_commas()}",
+    ]
+  })
+}
+
+test "the printed lookups match the model" (world: World) with scenarios {
+  program = world.programs[1]
+  rows = world.lookups(program).sorted_by(lookup => -lookup.comparisons()).map(lookup => {
+    var notes = List<Text>()
+    if not lookup.hidden.is_empty() { notes.push("hides {library_list(lookup.hidden)}") }
+    if not lookup.misled.is_empty() {
+      notes.push("got past the filter of {library_list(lookup.misled)}")
+    }
+
+    bound = lookup.library.map(pick => "lib{pick}") else "(missing)"
+    counts = "{lookup.comparisons()} {lookup.filters} {lookup.hashes} {lookup.names}"
+    unpadded("{counts} {spelling(lookup.word)} {bound} {notes.join("; ")}")
+  })
+
+  order = if program.needs.is_empty() {
+    "no libraries"
+  } else {
+    library_list(Set.of(program.needs).keys())
+  }
+
+  with_tool(() => {
+    lines = run_command("lookups - app1", input: world.manifest()).stdout
+      .lines()
+      .map(line => unpadded(line))
+    expect lines[1] == "Order: {order}"
+    expect lines[min(4, lines.size)..] == rows
   })
 }

@@ -11,6 +11,9 @@ pub type Words = List<Word> where it.size <= 12
 pub type Pick = Int where 0 <= it < 4
 pub type Picks = List<Pick> where it.size <= 5
 
+// How far a budget is above the least that would do.
+pub type Extra = Int where -8 <= it <= 300
+
 pub data ModelSizes { order: Int where 0 <= it <= 4, buckets: Int where 1 <= it <= 48 }
 pub data ModelLibrary { exports: Words, sizes: ModelSizes }
 pub data ModelProgram { needs: Picks, imports: Words }
@@ -60,6 +63,23 @@ pub fn World.lookups(self, program: ModelProgram) -> List<ModelLookup> {
 
     lookup
   })
+}
+
+// A section has a 16-byte header, 8 bytes for each word, and 4 for each bucket and each export.
+pub fn World.bytes(self) -> Int {
+  @libraries.sum(library => {
+    16 + (8 << library.sizes.order) + 4 * library.sizes.buckets + 4 * Set.of(library.exports).size
+  })
+}
+
+pub fn World.least_bytes(self) -> Int {
+  var smallest = copy self
+  for edit library in smallest.libraries { library.sizes = ModelSizes { order: 0, buckets: 1 } }
+  smallest.bytes()
+}
+
+pub fn World.comparisons(self) -> Int {
+  @programs.sum(program => @lookups(program).sum(lookup => lookup.comparisons()))
 }
 
 pub fn ModelLookup.comparisons(self) -> Int { @filters + @hashes + @names }
