@@ -1,3 +1,4 @@
+import random
 import ./manifest
 import ./replay { Replay }
 import ./worlds { Pick, World }
@@ -37,6 +38,46 @@ test "hashes that are equal, or differ in the lowest bit, are forecast exactly" 
       0,
     )
   }
+}
+
+type Exports = Int where 1 <= it <= 200
+type LargeOrder = Int where 0 <= it <= 12
+type ManyBuckets = Int where 1 <= it <= 1000
+
+// Two libraries and two programs, which each draw `count` names from a pool of three times as many.
+// A name that ends in "ab" has the same hash as the one that ends in "bA".
+fn crowded_manifest(seed: u64, count: Size, sizes: Sizes) -> Text {
+  var rng = random.new(seed), text = ""
+  for header in [
+    "library a\nsizes {sizes}\nexports",
+    "library b\nexports",
+    "program p\nneeds a b\nimports",
+    "program q\nneeds b a\nimports",
+  ] {
+    text.add(header)
+    for _ in 0..count {
+      text.add(" f{rng.below(count) * 7919}_{["ab", "bA", "ac"][rng.below(3)]}")
+    }
+
+    text.add("\n")
+  }
+
+  text
+}
+
+test "forecasts match replays with hundreds of names" (
+  seed: u64,
+  count: Exports,
+  order: LargeOrder,
+  buckets: ManyBuckets,
+) {
+  set_time_limit(120s)
+  check_against_replays(crowded_manifest(seed, count, Sizes { order, buckets }), 0)
+}
+
+test "forecasts match replays with thousands of names, and the largest filter" {
+  set_time_limit(120s)
+  check_against_replays(crowded_manifest(1, 2000, Sizes { order: max_order, buckets: 4096 }), 0)
 }
 
 test "the sizes that are tried include the smallest and today's" {

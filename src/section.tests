@@ -1,3 +1,6 @@
+import random
+import ./filter { max_order }
+
 type SmallOrder = Int where 0 <= it <= 3
 type FewBuckets = Int where 1 <= it <= 9
 
@@ -61,4 +64,71 @@ test "a search finds exactly the exports, at any size" (
   for wanted in exports + others {
     expect (searched(section, wanted.name()).0 is :found) == exports.has(wanted)
   }
+}
+
+// A loader that has only the bytes, written from the description of .gnu.hash. It returns the
+// number of the symbol that it finds, and what that cost.
+fn load(bytes: [u8], symbols: [Name], name: Name) -> (Int?, Cost) {
+  (buckets, first, words, shift) =
+    (u32_at(bytes, 0), u32_at(bytes, 4), u32_at(bytes, 8), u32_at(bytes, 12))
+  hash = Int(name.hash)
+  var cost = Cost { filters: 1 }
+  word = bytes.le64(16 + 8 * (hash / 64 % words)) else panic("the filter is cut short")
+  if (word >> (hash % 64)) & (word >> ((hash >> shift) % 64)) & 1 == 0 { return (none, cost) }
+
+  buckets_at = 16 + 8 * words
+  var symbol = u32_at(bytes, buckets_at + 4 * (hash % buckets))
+  if symbol == 0 { return (none, cost) }
+  loop {
+    stored = u32_at(bytes, buckets_at + 4 * (buckets + symbol - first))
+    cost.hashes += 1
+    if stored / 2 == hash / 2 {
+      cost.names += 1
+      if symbols[symbol - first] == name { return (symbol, cost) }
+    }
+
+    if stored % 2 == 1 { return (none, cost) }
+    symbol += 1
+  }
+}
+
+fn u32_at(bytes: [u8], at: Int) -> Int { bytes.le32(at) else panic("the section is cut short") }
+
+// The first `count` names are exported.
+fn check_bytes(names: [Name], count: Size, sizes: Sizes) {
+  section = Section.new(names[..count], sizes)
+  bytes = section.encode()
+  for at, name in names {
+    (symbol, cost) = load(bytes, section.symbols, name)
+    expect (symbol is not none) == (at < count)
+    expect cost == searched(section, name).1
+  }
+}
+
+// A third of these have the hash of the name before, or all of it but the lowest bit.
+fn scattered_names(seed: u64, count: Size) -> List<Name> {
+  var rng = random.new(seed), hash = u32(0), names = List<Name>()
+  for id in 0..count {
+    hash = if rng.below(3) == 0 { hash ^ u32(rng.below(2)) } else { u32(rng.below(1 << 32)) }
+    names.push(Name { id: u32(id), hash })
+  }
+
+  rng.shuffle(edit names)
+  names
+}
+
+type MediumOrder = Int where 0 <= it <= 10
+type MediumCount = Int where 1 <= it <= 300
+
+test "a loader finds just the exports in the bytes, at the same cost" (
+  seed: u64,
+  count: MediumCount,
+  order: MediumOrder,
+  buckets: MediumCount,
+) {
+  check_bytes(scattered_names(seed, 2 * count), count, Sizes { order, buckets })
+}
+
+test "a loader can read a section with any size of filter" {
+  check_bytes(scattered_names(1, 200), 100, Sizes { order: each(0..=max_order), buckets: 65_536 })
 }
