@@ -1,5 +1,6 @@
 import ./manifest
 import ./replay
+import ./sizes { Sizes }
 import ./worlds { Extra, ModelSizes, World }
 
 fn advice_for(world: World, limit: Size?) -> Advice {
@@ -35,4 +36,24 @@ test "the model gets what's promised from the suggested sizes" (world: World, ex
   saved = world.comparisons() - after.comparisons()
   expect advice.changes().sum(change => change.saved) == saved
   if world.bytes() <= budget { expect saved >= 0 }
+}
+
+test "free changes are listed first, then bargains by their rate, and last those that cost comparisons" {
+  // Each pair is the bytes added and the comparisons saved.
+  pairs = [(-8, -5), (40, 20), (0, 3), (8, 16), (-8, -1), (-8, 0), (-16, 7)]
+  today = Choice { sizes: Sizes { order: 0, buckets: 1 }, bytes: 100, comparisons: 100 }
+  suggested = pairs.map(((added, saved)) => Choice {
+    sizes: Sizes { order: 1, buckets: 1 },
+    bytes: 100 + added,
+    comparisons: 100 - saved,
+  })
+
+  changes = Advice {
+    budget: 1000,
+    today: List.filled(pairs.size, today),
+    suggested: copy suggested[..],
+  }.changes()
+
+  expect changes.map(change => change.library) == [6, 2, 5, 3, 1, 4, 0]
+  expect changes.map(change => change.saved_per_byte()) == [none, none, none, 2.0, 0.5, none, none]
 }

@@ -87,3 +87,12 @@ test "the sizes that are tried include the smallest and today's" {
     == [1, 2, 3, 5, 7, 11, 100]
   expect forecast.choices.size == 4 * 7
 }
+
+test "a large library is tried with up to two words and four buckets for each export" {
+  exports = List.filled_by(1024, i => "f{i}").join(" ")
+  choices = forecasts_for("library lib\nexports {exports}")[0].choices
+  expect choices.map(choice => choice.sizes.words()).max() == 2048
+
+  // Each count is about 1.4 times the last, so the largest is within that of the limit.
+  expect choices.map(choice => choice.sizes.buckets).max() is some(most) and 2800 < most <= 4096
+}

@@ -1,3 +1,4 @@
+import random
 import ./sizes { Sizes }
 
 type Small = Int where 0 <= it <= 40
@@ -49,6 +50,9 @@ test "bytes that save nothing aren't spent, and a tie changes nothing" {
   expect chosen([offering([(9, 5), (4, 5), (20, 5)])], 100) == [1]
   expect chosen([offering([(4, 5), (4, 5)])], 100) == [0]
   expect chosen([], 0) == []
+
+  tied = offering([(4, 5), (4, 5)]).choices
+  expect chosen([Forecast { today: tied[1], choices: tied }], 100) == [1]
 }
 
 test "a plan stands up against every combination" (offers: [Offers; 3], budget: SmallBudget) {
@@ -91,4 +95,60 @@ test "a plan stands up against every combination" (offers: [Offers; 3], budget: 
   }
 
   expect best <= total_comparisons(picks) <= best + largest_saving
+}
+
+// A slow model of the planner, which looks at every offer of every library before each change.
+fn model_spend(
+  offers: [List<(Small, Small)>],
+  start: [(Small, Small)],
+  budget: Int,
+) -> List<(Small, Small)> {
+  var picks = copy start
+  loop {
+    spare = budget - picks.sum(pick => Int(pick.0))
+
+    // The best rate comes first, then the fewest bytes, and then the manifest's order.
+    var changes = List<(F64, Int, Int, (Small, Small))>()
+    for library, listed in offers {
+      for offer in listed {
+        (added, saved) = (offer.0 - picks[library].0, picks[library].1 - offer.1)
+        if 0 < added <= spare and saved > 0 {
+          changes.push((-F64(saved) / F64(added), added, library, offer))
+        }
+      }
+    }
+
+    (_, _, changed, to) = changes.min_by(change => (change.0, change.1, change.2)) else return picks
+    picks[changed] = to
+  }
+}
+
+fn model_totals(picks: [(Small, Small)]) -> (Int, Int) {
+  (picks.sum(pick => Int(pick.1)), picks.sum(pick => Int(pick.0)))
+}
+
+// It spends from the smallest sizes, and from today's without their waste, and keeps the better.
+fn model_plan(offers: [List<(Small, Small)>], budget: Int) -> List<(Small, Small)> {
+  fresh = model_spend(offers, offers.map(listed => listed.sorted()[0]), budget)
+  if offers.sum(listed => Int(listed[0].0)) > budget { return fresh }
+  trimmed = offers.map(listed => {
+    listed.filter(offer => offer.0 <= listed[0].0).sorted_by(offer => (offer.1, offer.0))[0]
+  })
+
+  improved = model_spend(offers, trimmed, budget)
+  if model_totals(fresh) < model_totals(improved) { fresh } else { improved }
+}
+
+test "a plan matches the model at every budget" (seed: u64) {
+  // Generated lists are mostly short, and libraries only compete if each has several offers.
+  var rng = random.new(seed)
+  offers = List.filled_by(
+    4,
+    _ => List<(Small, Small)>.filled_by(5, _ => (Small(rng.below(13)), Small(rng.below(13)))),
+  )
+  forecasts = offers.map(listed => offering(listed))
+  for budget in offers.sum(listed => Int(listed.sorted()[0].0))..=48 {
+    expect choose(forecasts, budget).map(pick => (Small(pick.bytes), Small(pick.comparisons)))
+      == model_plan(offers, budget)
+  }
 }
