@@ -1,7 +1,7 @@
 import ./manifest
 import ./replay
 import ./sizes { Sizes }
-import ./worlds { Extra, ModelSizes, World }
+import ./worlds { Extra, ModelSizes, Sample, World }
 
 fn advice_for(world: World, limit: Size?) -> Advice {
   text = world.manifest()
@@ -10,7 +10,8 @@ fn advice_for(world: World, limit: Size?) -> Advice {
   advise(distribution, today.startups, limit)
 }
 
-test "the model gets what's promised from the suggested sizes" (world: World, extra: Extra?) {
+test "the model gets what's promised from the suggested sizes" (sample: Sample, extra: Extra?) {
+  world = sample.each_world()
   least = world.least_bytes()
   limit: Size? = extra.map(bytes => Size(least + bytes))
   budget = limit else world.bytes()

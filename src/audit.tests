@@ -1,8 +1,9 @@
 import ./manifest
 import ./replay { Replay }
-import ./worlds { World, spelling }
+import ./worlds { Sample, spelling }
 
-test "the findings match the model" (world: World) {
+test "the findings match the model" (sample: Sample) {
+  world = sample.each_world()
   var missing = List<Text>(), hidden = List<Text>(), costs = Map<Text, (Int, Int)>()
   for at, program in world.programs {
     for lookup in world.lookups(program) {

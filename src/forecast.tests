@@ -1,7 +1,7 @@
 import random
 import ./manifest
 import ./replay { Replay }
-import ./worlds { Pick, World }
+import ./worlds { Pick, Sample }
 
 fn forecasts_for(text: Str) -> List<Forecast> {
   distribution = manifest.parse(text)
@@ -24,7 +24,8 @@ fn check_against_replays(text: Str, library: Size) {
   }
 }
 
-test "every forecast is what a replay counts" (world: World, library: Pick) {
+test "every forecast is what a replay counts" (sample: Sample, library: Pick) {
+  world = sample.each_world()
   check_against_replays(world.manifest(), library)
 }
 

@@ -1,6 +1,6 @@
 // These tests run the real main on a simulated machine.
 import server/scenarios { CommandResult, run_command, start_command }
-import ./worlds { Extra, ModelSizes, Pick, World, spelling }
+import ./worlds { Extra, ModelSizes, Pick, Sample, spelling }
 
 const meadow: [u8] = embed "../examples/meadow.txt"
 
@@ -191,7 +191,8 @@ fn count_or_none(count: Int) -> Text {
 
 fn library_list(picks: [Pick]) -> Text { picks.map(pick => "lib{pick}").join(", ") }
 
-test "the printed findings and the exit code match the model" (world: World) with scenarios {
+test "the printed findings and the exit code match the model" (sample: Sample) with scenarios {
+  world = sample.each_world()
   var missing = List<Text>(), hidden = List<Text>(), definitions = 0
   for at, program in world.programs {
     for lookup in world.lookups(program) {
@@ -215,8 +216,40 @@ test "the printed findings and the exit code match the model" (world: World) wit
   })
 }
 
-test "each printed suggestion does in the model what its row says" (world: World, extra: Extra?)
+test "the printed ranking of programs matches the model" (sample: Sample) with scenarios {
+  world = sample.each_world()
+  rows = List.filled_by(world.programs.size, at => {
+    lookups = world.lookups(world.programs[at])
+    counts: List<Int> = [
+      lookups.sum(lookup => lookup.comparisons()),
+      lookups.sum(lookup => lookup.filters),
+      lookups.sum(lookup => lookup.hashes),
+      lookups.sum(lookup => lookup.names),
+      lookups.size,
+    ]
+
+    (counts[0], "{counts.map(count => count.with_commas()).join(" ")} app{at}")
+  })
+
+  with_tool(() => {
+    audited = run_command("audit -", input: world.manifest())
+    expect paragraph(audited.stdout, "Slowest programs")[2..]
+      == rows.sorted_by(row => -row.0).map(row => row.1)
+  })
+}
+
+test "a long name is printed whole" with scenarios {
+  name = "_ZN".repeat(400)
+  with_tool(() => {
+    manifest = "program p\nimports {name}"
+    expect paragraph(run_command("audit -", input: manifest).stdout, "Missing")[1] == "p: {name}"
+    expect run_command("lookups - p", input: manifest).stdout.ends_with(" {name}  (missing)\n")
+  })
+}
+
+test "each printed suggestion does in the model what its row says" (sample: Sample, extra: Extra?)
     with scenarios {
+  world = sample.each_world()
   least = world.least_bytes()
   budget = extra.map(bytes => least + bytes) else world.bytes()
   option = if extra is none { "" } else { " --budget {budget}" }
@@ -255,7 +288,8 @@ test "each printed suggestion does in the model what its row says" (world: World
   })
 }
 
-test "the printed lookups match the model" (world: World) with scenarios {
+test "the printed lookups match the model" (sample: Sample) with scenarios {
+  world = sample.each_world()
   program = world.programs[1]
   rows = world.lookups(program).sorted_by(lookup => -lookup.comparisons()).map(lookup => {
     var notes = List<Text>()

@@ -11,7 +11,7 @@ test "every part of the format" {
       needs libui libc
       imports draw malloc  # and a comment
 
-      imports café a#b
+      imports café a#b #and another
     library libc
       exports malloc
       sizes words=4 buckets=7

@@ -1,7 +1,8 @@
 import ./manifest
-import ./worlds { World, spelling }
+import ./worlds { Sample, spelling }
 
-test "bindings, hidden definitions and comparisons match the model" (world: World) {
+test "bindings, hidden definitions and comparisons match the model" (sample: Sample) {
+  world = sample.each_world()
   text = world.manifest()
   distribution = manifest.parse(text)
   Replay { sections, startups } =
@@ -28,7 +29,8 @@ test "bindings, hidden definitions and comparisons match the model" (world: Worl
   }
 }
 
-test "a trace matches the model in every part" (world: World) {
+test "a trace matches the model in every part" (sample: Sample) {
+  world = sample.each_world()
   text = world.manifest()
   distribution = manifest.parse(text)
   sections = build_sections(distribution.libraries, distribution.sizes())

@@ -1,4 +1,5 @@
 // Small generated distributions, and a slow model of the loader to compare the real one with.
+import random
 
 // "ab" and "bA" have the same hash, and so do "ac" and "bB", whose hash differs from that only in
 // its lowest bit.
@@ -18,6 +19,28 @@ pub data ModelSizes { order: Int where 0 <= it <= 4, buckets: Int where 1 <= it 
 pub data ModelLibrary { exports: Words, sizes: ModelSizes }
 pub data ModelProgram { needs: Picks, imports: Words }
 pub data World { libraries: [ModelLibrary; 4], programs: [ModelProgram; 3] }
+
+// A generated World's lists are mostly short, so three libraries seldom share a name. Tests run on
+// both that and a busy one.
+pub data Sample { sparse: World, seed: u64 }
+
+pub fn Sample.each_world(self) -> World {
+  if each(false, true) { @busy() } else { @sparse }
+}
+
+fn Sample.busy(self) -> World {
+  var rng = random.new(@seed), world = copy @sparse
+  for edit library in world.libraries {
+    library.exports = List<Word>.filled_by(8, _ => Word(rng.below(12)))
+  }
+
+  for edit program in world.programs {
+    program.needs = List<Pick>.filled_by(5, _ => Pick(rng.below(4)))
+    program.imports = List<Word>.filled_by(12, _ => Word(rng.below(12)))
+  }
+
+  world
+}
 
 // `library` is where the import binds, and `hidden` has the later libraries that export it too.
 // `misled` has the earlier ones whose filters let it through.
