@@ -63,11 +63,11 @@ fn visits_by_library(distribution: Manifest) -> List<List<Visit>> {
 
   var visits = List.filled(distribution.libraries.size, List<Visit>())
   for program, each in distribution.programs {
+    // The visits stand for the searches of the programs so far.
     invariant are_visits(distribution, visits, program)
 
     spec earlier = visits
     for place, library in each.order {
-      invariant visits.size == earlier.size
       invariant every at in 0..visits.size {
         if each.order[..place].find_where(seen => seen == at) is some(seen) {
           visits[at] == earlier[at] + [Visit { program, place: seen }]
@@ -79,14 +79,8 @@ fn visits_by_library(distribution: Manifest) -> List<List<Visit>> {
       visits[library].push(Visit { program, place })
     }
 
-    prove every at in 0..visits.size { are_visits_to(distribution, visits[at], at) }
     prove every at in 0..visits.size {
       is_among(each.order, at) or reaching(distribution.libraries, each, at).is_empty()
-    }
-
-    prove every at in 0..visits.size {
-      searches_by(distribution, visits[at], at)
-        == searches_by(distribution, earlier[at], at) + reaching(distribution.libraries, each, at)
     }
   }
 

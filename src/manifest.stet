@@ -175,9 +175,6 @@ fn Parser.new_in_block(edit self, words: [Str]) -> List<Name> fails Problem {
   for word in words {
     invariant is_name_list(@names, listed)
     invariant every name in listed { @is_marked(name) }
-    invariant every name in listed {
-      every earlier in @listed_in_block() { name.id != earlier.id }
-    }
 
     name = @names.intern(word) else fail Problem.too_many_names
     if name.id == @last_listed.size {

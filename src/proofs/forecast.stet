@@ -123,7 +123,6 @@ proof fn misses_add_up(
   if missed.last() is some(last) {
     misses_add_up(exports, missed[..missed.size - 1], hits, sizes, filter)
     walk_in_two(exports, hits, sizes.buckets, last.hash, hits.size)
-    prove hashes == missed[..missed.size - 1].map(name => name.hash) + [last.hash]
   }
 }
 

@@ -58,18 +58,6 @@ proof fn start_by_library(libraries: [Library], sizes: [Sizes], program: Program
     lookup_by_library(libraries, sizes, searched(libraries, program.order, name), name)
   }
 
-  prove every library in all {
-    share_of_start(libraries, sizes, program, library) == program.imports.sum(
-      name => cost_if_among(
-        libraries,
-        sizes,
-        searched(libraries, program.order, name),
-        library,
-        name,
-      )
-    )
-  }
-
   sum_by_rows_or_columns(
     program.imports,
     all,

@@ -27,7 +27,6 @@ proof fn walk_by_positions(names: [Name], buckets: BucketCount, name: Name) {
     other => cost_if_met(names, buckets, name, other),
     other => meeting_cost(other.hash, name.hash, buckets),
   )
-  prove names[end..].sum(other => cost_if_met(names, buckets, name, other)) == 0
 }
 
 proof fn sorting_keeps_walk(symbols: [Name], exports: [Name], buckets: BucketCount, name: Name) {
@@ -41,7 +40,11 @@ proof fn sorting_keeps_walk(symbols: [Name], exports: [Name], buckets: BucketCou
 
   permutation_distinct(symbols, exports, each => each.id)
   walk_by_positions(symbols, buckets, name)
+
+  // Both walks are sums over the same names, so it's enough that each name costs the same in both.
   walk_by_positions(exports, buckets, name)
+
+  // Only names in one bucket cost anything, and the sort is stable, so it keeps those in order.
   prove every other in symbols {
     cost_if_met(symbols, buckets, name, other) == cost_if_met(exports, buckets, name, other)
   } by {
@@ -63,5 +66,7 @@ proof fn sorting_keeps_walk(symbols: [Name], exports: [Name], buckets: BucketCou
     other => cost_if_met(symbols, buckets, name, other),
     other => cost_if_met(exports, buckets, name, other),
   )
+
+  // The order of a sum's terms doesn't matter.
   permutation_sum(symbols, exports, other => cost_if_met(exports, buckets, name, other))
 }
