@@ -68,24 +68,41 @@ fitted to the programs in the manifest, so list all that matter.
 
 ## What's proved and what's tested
 
-Proved, for any libraries and programs once they've been read:
+Proved, for any manifest once it's been read:
 
+- Two names are equal just when they're spelled the same, and a name's hash is that of its spelling.
+  No list of exports, imports or needed libraries has a repeat.
 - A filter never rejects a name that its library exports, and a search of a section finds exactly
   those names.
 - Each import binds to the first library in its program's order that exports it, and to none only
   if none does. That holds at every size, so no suggestion can change a binding.
-- The libraries that a binding is found to hide are exactly the later ones that export the name.
-- Going by each size's forecast bytes and comparisons, the suggestion is within the budget. If
-  today's sizes fit the budget, there's always a suggestion, and it costs no more comparisons.
+- The list of missing names has every import that none of its program's libraries exports, and no
+  other. The list of hidden definitions has every import that several of them export, with the first
+  and all of the rest, and no other. `audit` returns 0 just when both are empty.
+- `lookups` traces each of the program's imports to that first library, and to all that it hides.
+- The suggestion has sizes for each library, and the sections that they give are within the budget
+  that was asked for. A budget is refused only if one word and one bucket for each library wouldn't
+  fit, and so never if today's sizes do.
+- If you use the suggested sizes, for all of the libraries or just some, the sections have exactly
+  the promised lengths and a replay counts exactly the promised comparisons. Every library whose
+  sizes would change is in the list of changes, with its own bytes and saving.
+- If today's sizes fit the budget, the suggested ones cost no more comparisons.
 
-Checked on every audit: the forecast for today's sizes equals the replay's count.
+The proofs start from the lists that were read, and stop at the values that are turned into text.
+They don't rule out a panic, or running out of time or memory. What counts as a comparison is
+defined in src/loader.stet, and the longer proofs are in src/proofs/.
+
+Also checked on every audit: the forecast for today's sizes equals the replay's count.
 
 Only tested:
 
-- Reading the manifest, including that names are equal just when they're spelled the same.
-- The counts of comparisons, and gathering and printing the findings. The counts and findings are
-  compared with a slow model of the loader.
-- That a forecast is the real size and the real count. Forecasts are compared with replays, and a
+- Reading the manifest: that each name, needed library and size ends up where it was listed.
+- The text of the reports, and that no finding or change is listed twice. The printed findings,
+  suggestions, lookups and slowest programs are compared with a slow model of the loader, and a
   large distribution is audited again with its suggested sizes.
-- That bytes go where they save the most, and that a budget is refused only if nothing fits it.
-- The bytes of a section, which match GNU ld's for libraries of 1 to 40,000 exports.
+- The slowest names, the split of a count into filters, hashes and names, and the counts and the
+  notes on filters in `lookups`. These are compared with the same model.
+- Which sizes are tried, and the order of the changes.
+- That bytes go first where they save the most. The choices are compared with a slow model's.
+- The bytes of a section, apart from their number. They match GNU ld's for libraries of 1 to 40,000
+  exports, and at other sizes a loader that has only the bytes finds the right names in them.

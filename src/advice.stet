@@ -2,11 +2,11 @@
 import ./forecast { Choice, forecast_all }
 import ./loader { library_cost, section_bytes, total_by_library, total_cost }
 import ./manifest { Library, Manifest }
-import ./sizes { Sizes }
 import ./plan {
   BudgetTooSmall, bytes_of, choose, comparisons_of, least_bytes, total_bytes, total_comparisons,
 }
 import ./replay { Startup, are_bound }
+import ./sizes { Sizes }
 
 // Each list has one choice for each library.
 pub data Advice { budget: Int, today: List<Choice>, suggested: List<Choice> }
@@ -33,6 +33,7 @@ pub fn advise(distribution: Manifest, startups: [Startup], limit: Size?) -> Advi
 
   claim if today_bytes <= asked { succeeds }
 
+  // The suggestion keeps to the budget that was asked for, going by the sections' real lengths.
   claim if succeeds {
     result.budget == asked and bytes_of(result.suggested) <= asked
   }
@@ -47,6 +48,7 @@ pub fn advise(distribution: Manifest, startups: [Startup], limit: Size?) -> Advi
 
   claim if succeeds { bytes_of(result.today) == today_bytes }
 
+  // If today's sizes fit, the suggested ones cost no more.
   claim if succeeds and bytes_of(result.today) <= result.budget {
     comparisons_of(result.suggested) <= comparisons_of(result.today)
   }

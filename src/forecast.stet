@@ -29,7 +29,7 @@ pub spec fn Forecast.offers(self, choice: Choice) -> Bool {
 }
 
 // Each choice has its section's real length, and the choices include today's and the smallest.
-pub spec fn is_measured(library: Library, forecast: Forecast) -> Bool {
+spec fn is_measured(library: Library, forecast: Forecast) -> Bool {
   forecast.today.sizes == library.sizes
     and forecast.choices.has(forecast.today)
     and (any choice in forecast.choices { choice.sizes.order == 0 and choice.sizes.buckets == 1 })
@@ -42,6 +42,8 @@ pub fn forecast_all(distribution: Manifest, startups: [Startup]) -> List<Forecas
   proved require are_bound(distribution.libraries, distribution.programs, startups)
   claim result.size == distribution.libraries.size
   claim every at, library in distribution.libraries { is_measured(library, result[at]) }
+
+  // Each choice has the count that a loader would have in that library, at those sizes.
   claim every at, forecast in result {
     every choice in forecast.choices {
       choice.comparisons
@@ -88,7 +90,7 @@ fn visits_by_library(distribution: Manifest) -> List<List<Visit>> {
 }
 
 // The searches of one library. `hits` counts them by the name's id, and `misses` is a sorted list
-// of hashes.
+// of hashes. `names` has every search, for the proofs.
 data Traffic { hits: Map<u32, Int>, misses: List<u32>, names: ProofOnly<List<Name>> }
 
 fn traffic(
@@ -191,6 +193,7 @@ data Repeated { hash: u32, times: Int }
 data Group { passes: u32, misses: List<Repeated> }
 
 fn group_misses(sorted_hashes: [u32], filters: [Filter]) -> List<Group> {
+  // Whatever is counted of the misses that pass a filter, the groups give the same total.
   claim every at, filter in filters {
     every hits: List<Repeated> {
       every meeting: Meeting {
