@@ -39,4 +39,6 @@
 - A budget that even one word and one bucket for each library would exceed is refused, with the
   least that would do, and no report is printed.
 - `--top` cuts only the lists of slowest programs and names. Findings and changes are listed in full.
+- Changes that add no bytes and lose no comparisons are listed first, then those that add bytes, best
+  rate first, and last those that give up comparisons.
 - A name's cost in the report is its total over all programs. Ties keep the manifest's order.

@@ -78,7 +78,7 @@ Proved, for any manifest once it's been read:
   if none does. That holds at every size, so no suggestion can change a binding.
 - The list of missing names has every import that none of its program's libraries exports, and no
   other. The list of hidden definitions has every import that several of them export, with the first
-  and all of the rest, and no other. `audit` returns 0 just when both are empty.
+  and all of the rest, and no other. The audit's result is 0 just when both are empty.
 - `lookups` traces each of the program's imports to that first library, and to all that it hides.
 - The suggestion has sizes for each library, and the sections that they give are within the budget
   that was asked for. A budget is refused only if one word and one bucket for each library wouldn't
@@ -97,6 +97,7 @@ Also checked on every audit: the forecast for today's sizes equals the replay's 
 Only tested:
 
 - Reading the manifest: that each name, needed library and size ends up where it was listed.
+- Reading the command line, and passing the audit's result on as the exit code.
 - The text of the reports, and that no finding or change is listed twice. The printed findings,
   suggestions, lookups and slowest programs are compared with a slow model of the loader, and a
   large distribution is audited again with its suggested sizes.

@@ -38,6 +38,7 @@ proof fn sorting_keeps_walk(symbols: [Name], exports: [Name], buckets: BucketCou
   )
   claim walk_cost(symbols, buckets, name) == walk_cost(exports, buckets, name)
 
+  // Sorting adds no repeats.
   permutation_distinct(symbols, exports, each => each.id)
   walk_by_positions(symbols, buckets, name)
 
