@@ -162,6 +162,13 @@ test "a mistake is explained, and exits with 2" with scenarios {
   })
 }
 
+test "a manifest whose lines end with CR alone is refused" with scenarios {
+  with_tool(() => {
+    expect run_command("audit -", input: meadow.utf8_lossy().replace("\n", "\r"))
+      == refusal("line 1: lines have to end with LF or CR LF")
+  })
+}
+
 test "a reader that goes away ends the tool with 141" with scenarios {
   with_tool(() => {
     process = start_command("section meadow libbase.so.1")
