@@ -1,4 +1,4 @@
-import ./worlds { Picks, Words, spelling }
+import ./worlds { Picks, Words, World, spelling }
 
 fn spellings(manifest: Manifest, listed: [Name]) -> Text {
   listed.map(name => "{manifest.names.spelling(name)}").join(" ")
@@ -110,6 +110,26 @@ test complaint {
   "program a\nlibrary a\nimports b" => "line 3: imports belongs under a program"
   "needs a"                         => "line 1: needs belongs under a program"
   "program a\nneeds b\nlibrary c"   => "line 2: there's no library named b"
+}
+
+// Unicode ends a line at any of these, as well as at LF.
+const other_line_breaks: List<Text> = ["\r", "\u{b}", "\u{c}", "\u{85}", "\u{2028}", "\u{2029}"]
+
+test "no line is taken for part of the one before" (world: World, pick: Size) {
+  text = world.manifest()
+  lines = text.lines()
+  before = 1 + pick % (lines.size - 1)
+  ending = each("", " # a comment") + other_line_breaks[each(0..other_line_breaks.size)]
+  expect complaint(lines[..before].join("\n") + ending + lines[before..].join("\n"))
+    == "line {before}: lines have to end with LF or CR LF"
+}
+
+test "a CR or a page break beside an LF changes nothing" (world: World) {
+  text = world.manifest()
+  ending = each("\r\n", "\r\r\n", "\n\r", "\n\u{c}\n", "\n\u{c}", " # a comment\r\n")
+  changed = text.replace("\n", ending)
+  expect parse(changed).libraries == parse(text).libraries
+  expect parse(changed).programs == parse(text).programs
 }
 
 fn sizes_complaint(sizes: Str) -> Text { complaint("library a\nsizes {sizes}") }
