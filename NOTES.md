@@ -28,6 +28,8 @@
 - A library may be declared after a program that needs it. One that's never declared is a mistake in
   the manifest, as is declaring a library or a program twice.
 - A manifest is UTF-8. Names are compared byte for byte, and can't hold a control character.
+- A line ends with LF or CR LF. Any other line break in the middle of a line, such as a CR by
+  itself, is a mistake in the manifest, even in a comment.
 - Symbols have no versions, none is weak, and a program exports nothing.
 - Each program starts once, and looks up all of its imports then. No lookup is cached.
 - Within a bucket, symbols are in the manifest's order. A filter's shift follows from its words, as

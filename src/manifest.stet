@@ -33,6 +33,7 @@ pub data BadLine { number: Int, problem: Problem }
 
 pub type Problem =
   | not_utf8
+  | bad_line_ending
   | control_character
   | unknown_keyword(Text)
   | needs_one_name(Text)
@@ -50,6 +51,7 @@ pub BadLine is Shown {
   fn text(self) -> Text {
     message = match @problem {
       :not_utf8 => "it isn't UTF-8"
+      :bad_line_ending => "lines have to end with LF or CR LF"
       :control_character => "a name has a control character"
       :unknown_keyword(word) =>
         "expected library, exports, sizes, program, needs or imports, but found {word}"
@@ -74,6 +76,7 @@ pub fn parse(input: [u8]) -> Manifest fails BadLine {
   for bytes in (input.strip_prefix("\u{feff}") else input).split('\n') {
     number += 1
     line = bytes.utf8() else fail BadLine { number, problem: :not_utf8 }
+    if has_line_break(line.trim()) { fail BadLine { number, problem: :bad_line_ending } }
     words.clear()
     for word in line.words() {
       if word.starts_with("#") { break }
@@ -87,6 +90,15 @@ pub fn parse(input: [u8]) -> Manifest fails BadLine {
   }
 
   parser.finish()
+}
+
+// An editor may show what follows one of these as a new line, which a comment would then swallow.
+fn has_line_break(line: Str) -> Bool {
+  for char in line.chars {
+    if char is '\r' | '\u{b}' | '\u{c}' | '\u{85}' | '\u{2028}' | '\u{2029}' { return true }
+  }
+
+  false
 }
 
 type Block = nothing_yet | library | program
