@@ -9,6 +9,7 @@
 // Symbols are numbered from 1, since ELF reserves 0.
 part proofs/section
 
+import cost as work
 import ./filter { Filter, shift_for }
 import ./loader { meeting_cost, search_cost, section_bytes, walk_cost }
 import ./names { Name, has_no_repeats }
@@ -122,6 +123,9 @@ fn first_symbols(homes: [Size], count: BucketCount) -> List<u32> {
 pub inline fn Section.search(self, name: Name, edit cost: Cost) -> Outcome {
   claim (result is :found) == @symbols.has(name)
   claim cost.exact_total() == (old cost).exact_total() + @cost_of(name)
+
+  // However many comparisons that is, counting them is quick.
+  claim work.steps() <= 100
 
   cost.filters += 1
   if @filter.may_contain(name.hash) { @search_bucket(name, edit cost) } else { :rejected }
