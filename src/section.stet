@@ -14,14 +14,19 @@ import ./filter { Filter, shift_for }
 import ./loader { meeting_cost, search_cost, section_bytes, walk_cost }
 import ./names { Name, has_no_repeats }
 import ./sizes { BucketCount, Sizes, max_buckets }
+import ./walks { Walks }
 
 const first_symbol = 1
+
+// Up to about this many symbols, it's as quick to walk along a bucket as to look the walk up.
+const short_bucket = 32
 
 pub type Section {
   pub readonly filter: Filter,
   pub readonly buckets: List<u32>,
   pub readonly hashes: List<u32>,
   pub readonly symbols: List<Name>,
+  walks: Walks?,  // Only if a bucket is long. These aren't among the section's bytes.
 }
   claim 1 <= @buckets.size <= max_buckets and @hashes.size == @symbols.size
   claim every name in @symbols { @filter.may_contain(name.hash) }
@@ -40,6 +45,16 @@ pub type Section {
   claim every at, name in @symbols {
     ends_bucket(@hashes[at])
       or is_in(@symbols, at + 1, bucket_of(name.hash, @buckets.size), @buckets.size)
+  }
+
+  // Either the walks have been worked out, or no bucket is long.
+  claim if @walks is some(walks) {
+    walks.are_of(@symbols, @buckets.size)
+  } else {
+    every at in short_bucket..@symbols.size {
+      bucket_of(@symbols[at - short_bucket].hash, @buckets.size)
+        != bucket_of(@symbols[at].hash, @buckets.size)
+    }
   }
 
 spec fn is_in(symbols: [Name], at: Int, bucket: Int, buckets: BucketCount) -> Bool {
@@ -91,6 +106,10 @@ pub fn Section.new(exports: [Name], sizes: Sizes) -> Section {
   }
 
   homes = symbols.map(name => bucket_of(name.hash, sizes.buckets))
+  prove every at in short_bucket..homes.size {
+    homes[at - short_bucket] == bucket_of(symbols[at - short_bucket].hash, sizes.buckets)
+  }
+
   hashes = List.filled_by(symbols.size, at => {
     with_mark(symbols[at].hash, at + 1 == homes.size or homes[at + 1] != homes[at])
   })
@@ -99,8 +118,20 @@ pub fn Section.new(exports: [Name], sizes: Sizes) -> Section {
     filter: Filter.new(exports, sizes.order),
     buckets: first_symbols(homes, sizes.buckets),
     hashes,
+    walks: if has_long_bucket(homes) { Walks.new(symbols, sizes.buckets) } else { none },
     symbols,
   }
+}
+
+// `homes` has the bucket of each symbol, in order.
+fn has_long_bucket(homes: [Size]) -> Bool {
+  claim result == any at in short_bucket..homes.size { homes[at - short_bucket] == homes[at] }
+
+  for at in short_bucket..homes.size {
+    if homes[at - short_bucket] == homes[at] { return true }
+  }
+
+  false
 }
 
 // Makes the table of buckets, given the bucket of each symbol.
@@ -136,6 +167,14 @@ fn Section.search_bucket(self, name: Name, edit cost: Cost) -> Outcome {
   claim cost.filters == old cost.filters
   claim cost.hashes + cost.names
     == old cost.hashes + old cost.names + walk_cost(@symbols, @buckets.size, name)
+  claim work.steps() <= 100
+
+  if @walks is some(walks) {
+    walk = walks.to(name)
+    cost.hashes += walk.hashes
+    cost.names += walk.names
+    return if walk.is_found { :found } else { :absent }
+  }
 
   first = @buckets[bucket_of(name.hash, @buckets.size)]
   if first == 0 { return :absent }

@@ -129,6 +129,11 @@ test "a loader finds just the exports in the bytes, at the same cost" (
   check_bytes(scattered_names(seed, 2 * count), count, Sizes { order, buckets })
 }
 
+test "a search of long buckets counts what a loader's walk does" (seed: u64, buckets: FewBuckets) {
+  count = each(short_bucket, short_bucket + 1, 300)
+  check_bytes(scattered_names(seed, 2 * count), count, Sizes { order: 0, buckets })
+}
+
 test "a loader can read a section with any size of filter" {
   check_bytes(scattered_names(1, 200), 100, Sizes { order: each(0..=max_order), buckets: 65_536 })
 }

@@ -59,16 +59,23 @@ set -- $(totals before today) $(totals before suggested)
 [ "$3" -le "$1" ] || fail "the suggestion takes $3 bytes, and the budget is $1"
 [ "$4" -lt "$2" ] || fail "the suggestion takes $4 comparisons, against $2 today"
 
-awk 'NR == FNR { if (/ words=/) sizes[$(NF - 4)] = $(NF - 1) " " $NF; next }
-{ print }
-$1 == "library" && $2 in sizes { print "sizes", sizes[$2] }' before today.txt > resized.txt
+# Applies the sizes that a report suggests, and audits again.
+check_promise() {
+  awk 'NR == FNR { if (/ words=/) sizes[$(NF - 4)] = $(NF - 1) " " $NF; next }
+  { print }
+  $1 == "library" && $2 in sizes { print "sizes", sizes[$2] }' "$1" today.txt > resized.txt
 
-audit resized.txt after
-[ "$(totals after today)" = "$3 $4" ] || fail "promised $3 $4, but got $(totals after today)"
-[ "$(findings after)" = "$(findings before)" ] || fail "the new sizes changed the findings"
+  audit resized.txt after
+  promised=$(totals "$1" suggested) got=$(totals after today)
+  [ "$got" = "$promised" ] || fail "promised $promised, but got $got"
+  [ "$(findings after)" = "$(findings before)" ] || fail "the new sizes changed the findings"
+}
+
+check_promise before
 
 # The least budget leaves one word and one bucket for each library.
 least=$((3000 * 28 + 4 * $(grep -c '^exports' today.txt)))
 audit today.txt tight --budget "$least"
 set -- $(totals tight suggested)
 [ "$1" = "$least" ] || fail "the suggestion takes $1 bytes, and the budget is $least"
+check_promise tight
