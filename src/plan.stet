@@ -94,7 +94,7 @@ fn trim(menus: [List<Choice>], today: [Choice]) -> List<Choice> {
       choice.bytes <= current.bytes and choice.comparisons <= current.comparisons
     })
 
-    picks.push(best else current)
+    picks.push(best else panic("a menu has today's sizes, or some that are as good"))
   }
 
   picks
