@@ -9,6 +9,11 @@
   library in that program's order exports it too.
 - **Should a library keep room for programs that aren't listed?** Here it doesn't. Sizes are fitted
   to the listed lookups, so a library that none of them reaches is told to shrink to the least.
+- **Should a manifest with no programs be refused?** Here it isn't. Even an empty one passes with 0,
+  so `generate | symaudit audit -` passes if `generate` dies before it writes a program.
+- **Should the suggestion be the best combination that fits?** Here it's the best rate first, which
+  is quick. On the example that's within 3% of the fewest comparisons at each budget up to 1,200
+  bytes, but on small generated manifests it has cost 33 where 18 was possible.
 
 ## Rules that must always hold
 
@@ -43,4 +48,5 @@
 - `--top` cuts only the lists of slowest programs and names. Findings and changes are listed in full.
 - Changes that add no bytes and lose no comparisons are listed first, then those that add bytes, best
   rate first, and last those that give up comparisons.
-- A name's cost in the report is its total over all programs. Ties keep the manifest's order.
+- A name's cost in the report is its total over all programs. Tied programs keep the manifest's
+  order, and tied names the order in which they're first imported.

@@ -63,8 +63,9 @@ a better order can. `lookups` names the libraries whose filters let a name throu
 
 The budget is for all the sections together, and without `--budget` it's what they take today. The
 bytes go first to whichever change saves the most comparisons for each, which isn't always the best
-possible combination. To use a suggestion, put it in that library's `sizes` line. Suggestions are
-fitted to the programs in the manifest, so list all that matter.
+possible combination. To use a suggestion, put it in that library's `sizes` line. Libraries that
+shrink pay for those that grow, so using only some of the suggestions can go over the budget.
+Suggestions are fitted to the programs in the manifest, so list all that matter.
 
 ## What's proved and what's tested
 
@@ -80,29 +81,34 @@ Proved, for any manifest once it's been read:
   other. The list of hidden definitions has every import that several of them export, with the first
   and all of the rest, and no other. The audit's result is 0 just when both are empty.
 - `lookups` traces each of the program's imports to that first library, and to all that it hides.
-- The suggestion has sizes for each library, and the sections that they give are within the budget
-  that was asked for. A budget is refused only if one word and one bucket for each library wouldn't
-  fit, and so never if today's sizes do.
+- The suggestion has sizes for each library. If you use all of them, the sections are within the
+  budget that was asked for. A budget is refused only if one word and one bucket for each library
+  wouldn't fit, and so never if today's sizes do.
 - If you use the suggested sizes, for all of the libraries or just some, the sections have exactly
   the promised lengths and a replay counts exactly the promised comparisons. Every library whose
   sizes would change is in the list of changes, with its own bytes and saving.
-- If today's sizes fit the budget, the suggested ones cost no more comparisons.
+- If today's sizes fit the budget, the suggested ones cost no more comparisons. That they save any
+  is only tested.
+- Counting one search of a library takes at most 100 steps, however full its buckets are. A lookup
+  in a hash map is taken to be a few steps.
 
 The proofs start from the lists that were read, and stop at the values that are turned into text.
-They don't rule out a panic, or running out of time or memory. What counts as a comparison is
-defined in src/loader.stet, and the longer proofs are in src/proofs/.
+They don't rule out a panic, or limit a whole command's time or memory. What counts as a comparison
+is defined in src/loader.stet, and the longer proofs are in src/proofs/.
 
 Also checked on every audit: the forecast for today's sizes equals the replay's count.
 
 Only tested:
 
-- Reading the manifest: that each name, needed library and size ends up where it was listed.
+- Reading the manifest: that each name, needed library and size ends up where it was listed, and
+  that no line is taken for part of the one before.
 - Reading the command line, and passing the audit's result on as the exit code.
 - The text of the reports, and that no finding or change is listed twice. The printed findings,
   suggestions, lookups and slowest programs are compared with a slow model of the loader, and a
   large distribution is audited again with its suggested sizes.
 - The slowest names, the split of a count into filters, hashes and names, and the counts and the
-  notes on filters in `lookups`. These are compared with the same model.
+  notes on filters in `lookups`. These are compared with the same model, and the split for long
+  buckets with a loader that walks the section's bytes.
 - Which sizes are tried, and the order of the changes.
 - That bytes go first where they save the most. The choices are compared with a slow model's.
 - The bytes of a section, apart from their number. They match GNU ld's for libraries of 1 to 40,000
