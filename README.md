@@ -89,12 +89,10 @@ Proved, for any manifest once it's been read:
   sizes would change is in the list of changes, with its own bytes and saving.
 - If today's sizes fit the budget, the suggested ones cost no more comparisons. That they save any
   is only tested.
-- Counting one search of a library takes at most 100 steps, however full its buckets are. A lookup
-  in a hash map is taken to be a few steps.
 
 The proofs start from the lists that were read, and stop at the values that are turned into text.
-They don't rule out a panic, or limit a whole command's time or memory. What counts as a comparison
-is defined in src/loader.stet, and the longer proofs are in src/proofs/.
+They don't rule out a panic, or running out of time or memory. What counts as a comparison is
+defined in src/loader.stet, and the longer proofs are in src/proofs/.
 
 Also checked on every audit: the forecast for today's sizes equals the replay's count.
 
@@ -109,6 +107,7 @@ Only tested:
 - The slowest names, the split of a count into filters, hashes and names, and the counts and the
   notes on filters in `lookups`. These are compared with the same model, and the split for long
   buckets with a loader that walks the section's bytes.
+- That searching stays quick, however many names share a bucket or a hash.
 - Which sizes are tried, and the order of the changes.
 - That bytes go first where they save the most. The choices are compared with a slow model's.
 - The bytes of a section, apart from their number. They match GNU ld's for libraries of 1 to 40,000

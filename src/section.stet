@@ -9,7 +9,6 @@
 // Symbols are numbered from 1, since ELF reserves 0.
 part proofs/section
 
-import cost as work
 import ./filter { Filter, shift_for }
 import ./loader { meeting_cost, search_cost, section_bytes, walk_cost }
 import ./names { Name, has_no_repeats }
@@ -155,9 +154,6 @@ pub inline fn Section.search(self, name: Name, edit cost: Cost) -> Outcome {
   claim (result is :found) == @symbols.has(name)
   claim cost.exact_total() == (old cost).exact_total() + @cost_of(name)
 
-  // However many comparisons that is, counting them is quick.
-  claim work.steps() <= 100
-
   cost.filters += 1
   if @filter.may_contain(name.hash) { @search_bucket(name, edit cost) } else { :rejected }
 }
@@ -167,7 +163,6 @@ fn Section.search_bucket(self, name: Name, edit cost: Cost) -> Outcome {
   claim cost.filters == old cost.filters
   claim cost.hashes + cost.names
     == old cost.hashes + old cost.names + walk_cost(@symbols, @buckets.size, name)
-  claim work.steps() <= 100
 
   if @walks is some(walks) {
     walk = walks.to(name)

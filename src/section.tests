@@ -134,6 +134,21 @@ test "a search of long buckets counts what a loader's walk does" (seed: u64, buc
   check_bytes(scattered_names(seed, 2 * count), count, Sizes { order: 0, buckets })
 }
 
+// Walking these would take billions of steps, which is more than a test is allowed.
+test "searching is quick, however many names share a bucket or a hash" {
+  count = 100_000
+  (buckets, spacing) = each((1, 2), (30_000, 30_000), (30_000, 0))
+  exports = List.filled_by(count, id => with_hash(u32(id), u32(id * spacing)))
+  section = Section.new(exports, Sizes { order: 0, buckets })
+  for at, name in exports {
+    (found, to_name) = searched(section, name)
+    expect found is :found and to_name.hashes == at + 1
+
+    (absent, to_end) = searched(section, with_hash(u32(count), name.hash))
+    expect absent is :absent and to_end.hashes == count
+  }
+}
+
 test "a loader can read a section with any size of filter" {
   check_bytes(scattered_names(1, 200), 100, Sizes { order: each(0..=max_order), buckets: 65_536 })
 }
