@@ -54,6 +54,80 @@ test "audit ranks the slowest, lists what's missing or hidden, and suggests size
   })
 }
 
+// A line that exports the names from `prefix`1 on.
+fn numbered_exports(prefix: Str, count: Size) -> Text {
+  "exports {List.filled_by(count, at => "{prefix}{at + 1}").join(" ")}\n"
+}
+
+test "a library that no listed program needs keeps room for its exports" with scenarios {
+  input = "library libbase\nexports open close\nlibrary libcodec\n"
+    + numbered_exports("codec", 41)
+    + "program tool\nneeds libbase\nimports open\n"
+  with_tool(() => {
+    stdout = """
+      2 libraries, 1 program, 1 lookup, 3 comparisons
+
+      Slowest programs: 1
+        comparisons  filters  hashes  names  lookups  program
+                  3        1       1      1        1  tool
+
+      Slowest names: 1
+        comparisons  lookups  name
+                  3        1  open
+
+      Missing names: none
+
+      Hidden definitions: none
+
+      Budget: 400 bytes
+                   bytes  comparisons
+        today        400            3
+        suggested    276            3
+
+      Suggested sizes: 2
+        saved  bytes  per byte  library   today               suggested
+            0     -4            libbase   words=1 buckets=2   words=1 buckets=1
+            0   -120            libcodec  words=4 buckets=37  words=2 buckets=11
+
+      """
+    expect run_command("audit -", input: input) == CommandResult { stdout }
+  })
+}
+
+test "a library keeps room for the exports that no listed program imports" with scenarios {
+  input = "library libcodec\n"
+    + numbered_exports("codec", 70)
+    + "program player\nneeds libcodec\nimports codec1\n"
+  with_tool(() => {
+    stdout = """
+      1 library, 1 program, 1 lookup, 3 comparisons
+
+      Slowest programs: 1
+        comparisons  filters  hashes  names  lookups  program
+                  3        1       1      1        1  player
+
+      Slowest names: 1
+        comparisons  lookups  name
+                  3        1  codec1
+
+      Missing names: none
+
+      Hidden definitions: none
+
+      Budget: 628 bytes
+                   bytes  comparisons
+        today        628            3
+        suggested    400            3
+
+      Suggested sizes: 1
+        saved  bytes  per byte  library   today               suggested
+            0   -228            libcodec  words=8 buckets=67  words=4 buckets=18
+
+      """
+    expect run_command("audit -", input: input) == CommandResult { stdout }
+  })
+}
+
 test "the least budget gives the smallest sizes, and a byte less is refused" with scenarios {
   with_tool(() => {
     expected = """
