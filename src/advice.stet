@@ -48,6 +48,13 @@ pub fn advise(distribution: Manifest, startups: [Startup], limit: Size?) -> Advi
 
   claim if succeeds { bytes_of(result.today) == today_bytes }
 
+  // No library is starved, however little the listed programs use it.
+  claim if succeeds {
+    every at, library in libraries {
+      result.suggested[at].sizes.leaves_room(library.exports.size, library.sizes)
+    }
+  }
+
   // If today's sizes fit, the suggested ones cost no more.
   claim if succeeds and bytes_of(result.today) <= result.budget {
     comparisons_of(result.suggested) <= comparisons_of(result.today)

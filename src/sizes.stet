@@ -20,6 +20,13 @@ pub fn Sizes.bytes(self, exports: Size) -> Int {
   header_bytes + 8 * @words() + 4 * @buckets + 4 * exports
 }
 
+// No manifest lists every program, so a library keeps a word for every 32 exports and a bucket for
+// every 4. If it has fewer of either today, it keeps those.
+pub spec fn Sizes.leaves_room(self, exports: Int, today: Sizes) -> Bool {
+  (32 * (1 << @order) >= exports or @order >= today.order)
+    and (4 * @buckets >= exports or @buckets >= today.buckets)
+}
+
 const linker_buckets = [
   2, 3, 17, 37, 67, 97, 131, 197, 263, 521, 1031, 2053, 4099, 8209, 16411, 32771,
 ]
