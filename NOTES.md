@@ -7,8 +7,6 @@
 - **Is a name hidden if no program imports it?** Here it isn't, since nobody can pick up the wrong
   function through it. A definition is hidden when a program imports the name, and an earlier
   library in that program's order exports it too.
-- **Should a library keep room for programs that aren't listed?** Here it doesn't. Sizes are fitted
-  to the listed lookups, so a library that none of them reaches is told to shrink to the least.
 - **Should a manifest with no programs be refused?** Here it isn't. Even an empty one passes with 0,
   so `generate | symaudit audit -` passes if `generate` dies before it writes a program.
 - **Should the suggestion be the best combination that fits?** Here it's the best rate first, which
@@ -20,11 +18,14 @@
 1. An import binds to the first library in its program's order that exports it, and is called
    missing only if none of them does.
 2. A filter never rejects a name that its library exports.
-3. The suggested sizes never take more bytes than the budget.
+3. The suggested sizes never take more bytes than the budget. A budget is refused only if the least
+   sizes don't fit, and so never if today's do.
 4. No choice of sizes changes what an import binds to.
 5. Every hidden definition of an imported name is reported, and nothing else is called hidden.
 6. A saving that's promised is the saving that I get when I use those sizes.
 7. If today's sizes fit the budget, the suggested ones never cost more comparisons.
+8. No library is ever told to have fewer words or fewer buckets than its least sizes, which README.md
+   defines.
 
 ## Other rules
 
@@ -41,10 +42,11 @@
   in GNU ld, and can't be set.
 - The limit of 2^20 words comes from the 32 bits of a hash. The limit of 2^24 buckets is ours, so
   that a mistyped number can't ask for gigabytes.
-- The sizes that are tried are today's, filters of up to two words for each export, and 1 or a prime
-  number of buckets up to four for each export.
-- A budget that even one word and one bucket for each library would exceed is refused, with the
-  least that would do, and no report is printed.
+- The words that are tried are the least, today's, and larger filters than the least up to two words
+  for each export. The buckets are the least, today's, and some larger primes than the least up to
+  four for each export. Every pairing of the two is tried.
+- A budget that the least sizes of all the libraries would exceed is refused, with their total, and
+  no report is printed.
 - `--top` cuts only the lists of slowest programs and names. Findings and changes are listed in full.
 - Changes that add no bytes and lose no comparisons are listed first, then those that add bytes, best
   rate first, and last those that give up comparisons.

@@ -65,7 +65,16 @@ The budget is for all the sections together, and without `--budget` it's what th
 bytes go first to whichever change saves the most comparisons for each, which isn't always the best
 possible combination. To use a suggestion, put it in that library's `sizes` line. Libraries that
 shrink pay for those that grow, so using only some of the suggestions can go over the budget.
-Suggestions are fitted to the programs in the manifest, so list all that matter.
+
+Suggestions are fitted to the programs in the manifest, so list all that matter. To leave room for
+those that aren't listed, no library is told to go below its *least sizes*:
+
+- Its least words are the smallest power of two that gives a word for every 32 exports, or today's
+  words if those are fewer.
+- Its least buckets are a quarter of its exports, rounded up and at least 1, or today's buckets if
+  those are fewer.
+
+So today's sizes are always allowed, and a `sizes` line may give smaller ones than would be suggested.
 
 ## What's proved and what's tested
 
@@ -81,9 +90,9 @@ Proved, for any manifest once it's been read:
   other. The list of hidden definitions has every import that several of them export, with the first
   and all of the rest, and no other. The audit's result is 0 just when both are empty.
 - `lookups` traces each of the program's imports to that first library, and to all that it hides.
-- The suggestion has sizes for each library. If you use all of them, the sections are within the
-  budget that was asked for. A budget is refused only if one word and one bucket for each library
-  wouldn't fit, and so never if today's sizes do.
+- The suggestion has sizes for each library, with no fewer words or buckets than its least sizes. If
+  you use all of them, the sections are within the budget that was asked for. A budget is refused
+  just when the least sizes of all the libraries wouldn't fit, and so never if today's sizes do.
 - If you use the suggested sizes, for all of the libraries or just some, the sections have exactly
   the promised lengths and a replay counts exactly the promised comparisons. Every library whose
   sizes would change is in the list of changes, with its own bytes and saving.

@@ -20,11 +20,10 @@ pub fn advise(distribution: Manifest, startups: [Startup], limit: Size?) -> Advi
   proved require are_bound(distribution.libraries, distribution.programs, startups)
   spec libraries = distribution.libraries
   spec today_bytes = libraries.sum(library => section_bytes(library.exports, library.sizes))
-  spec least =
-    libraries.sum(library => section_bytes(library.exports, Sizes { order: 0, buckets: 1 }))
+  spec least = libraries.sum(library => section_bytes(library.exports, library.least_sizes()))
   spec asked = limit else today_bytes
 
-  // A budget is refused only if the smallest sizes don't fit, and so never if today's do.
+  // A budget is refused only if the least sizes don't fit, and so never if today's do.
   claim if asked < least {
     fails BudgetTooSmall(refusal) and refusal.least == least
   } else {
@@ -83,7 +82,7 @@ pub fn advise(distribution: Manifest, startups: [Startup], limit: Size?) -> Advi
   today = forecasts.map(forecast => forecast.today)
   prove every at, forecast in forecasts {
     least_bytes([forecast.today] + forecast.choices)
-      == section_bytes(libraries[at].exports, Sizes { order: 0, buckets: 1 })
+      == section_bytes(libraries[at].exports, libraries[at].least_sizes())
   }
 
   if total_comparisons(today) != startups.sum(startup => startup.cost.total()) {

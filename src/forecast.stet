@@ -28,13 +28,15 @@ pub spec fn Forecast.offers(self, choice: Choice) -> Bool {
   choice == @today or @choices.has(choice)
 }
 
-// Each choice has its section's real length, and the choices include today's and the smallest.
+// Each choice has its section's real length and leaves room for the library's exports, and the
+// choices include today's sizes and the least.
 spec fn is_measured(library: Library, forecast: Forecast) -> Bool {
   forecast.today.sizes == library.sizes
     and forecast.choices.has(forecast.today)
-    and (any choice in forecast.choices { choice.sizes.order == 0 and choice.sizes.buckets == 1 })
+    and (any choice in forecast.choices { choice.sizes == library.least_sizes() })
     and every choice in forecast.choices {
       choice.bytes == section_bytes(library.exports, choice.sizes)
+        and choice.sizes.leaves_room(library.exports.size, library.sizes)
     }
 }
 
@@ -158,9 +160,10 @@ fn forecast(library: Library, searches: Traffic) -> Forecast {
 
   var choices = List<Choice>()
   for tried, buckets in bucket_counts_to_try(library) {
-    invariant tried == 0 or choices.first()?.sizes == Sizes { order: 0, buckets: 1 }
+    invariant tried == 0 or choices.first()?.sizes == library.least_sizes()
     invariant tried > 0 or choices.is_empty()
     invariant every choice in choices { is_exact(exports, searches.names, choice) }
+    invariant every choice in choices { choice.sizes.leaves_room(exports.size, library.sizes) }
 
     hashes = hash_comparisons(hits, groups, buckets)
     names = if buckets == 1 { names_in_one } else { names_in_many }
@@ -168,10 +171,11 @@ fn forecast(library: Library, searches: Traffic) -> Forecast {
       invariant if tried == 0 and at == 0 {
         choices.is_empty()
       } else {
-        choices.first()?.sizes == Sizes { order: 0, buckets: 1 }
+        choices.first()?.sizes == library.least_sizes()
       }
 
       invariant every choice in choices { is_exact(exports, searches.names, choice) }
+      invariant every choice in choices { choice.sizes.leaves_room(exports.size, library.sizes) }
 
       sizes = Sizes { order, buckets }
       comparisons = filter_tests + hashes.behind(at, groups) + names.behind(at, groups)
@@ -354,30 +358,36 @@ fn name_comparisons(hits: [Repeated], groups: [Group], ignored_bits: Int) -> Tal
   }
 }
 
-// Every filter up to two words for each export, which rejects about 999 other names in 1,000.
+// Every filter from the least up to two words for each export, which rejects about 999 other names
+// in 1,000.
 fn orders_to_try(library: Library) -> List<Order> {
-  claim result.first() == 0
+  claim result.first() == library.least_sizes().order
+  claim every order in result { order >= library.least_sizes().order }
 
+  least = library.least_sizes().order
   largest = min(u64(library.exports.size).bit_width(), max_order)
-  var orders = List<Order>.filled_by(largest + 1, order => order)
+  var orders: List<Order> = [least]
+  for order in least + 1..=largest { orders.push(order) }
   orders.push_unique(library.sizes.order)
   orders
 }
 
-// Up to four buckets for each export, where few exports still share one.
+// From the least up to four buckets for each export, where few exports still share one.
 fn bucket_counts_to_try(library: Library) -> List<BucketCount> {
-  claim result.first() == 1
+  claim result.first() == library.least_sizes().buckets
+  claim every count in result { count >= library.least_sizes().buckets }
 
-  var counts = bucket_ladder.filter(count => count <= max(4 * library.exports.size, 1))
+  least = library.least_sizes().buckets
+  var counts = [least] + bucket_ladder.filter(count => least < count <= 4 * library.exports.size)
   counts.push_unique(library.sizes.buckets)
   counts
 }
 
-// 1, and then primes that are each about 1.4 times the last.
+// Primes that are each about 1.4 times the last.
 const bucket_ladder: List<BucketCount> = make_bucket_ladder()
 
 fn make_bucket_ladder() -> List<BucketCount> {
-  var ladder: List<BucketCount> = [1], count = 2
+  var ladder = List<BucketCount>(), count = 2
   while count <= max_buckets {
     if is_prime(count) {
       ladder.push(count)

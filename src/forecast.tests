@@ -3,6 +3,9 @@ import ./manifest
 import ./replay { Replay }
 import ./worlds { Pick, Sample }
 
+// A library that has these today is tried at every size, however many exports it has.
+const smallest = Sizes { order: 0, buckets: 1 }
+
 fn forecasts_for(text: Str) -> List<Forecast> {
   distribution = manifest.parse(text)
   today = replay.run(distribution.libraries, distribution.sizes(), distribution.programs)
@@ -32,12 +35,10 @@ test "every forecast is what a replay counts" (sample: Sample, library: Pick) {
 test "hashes that are equal, or differ in the lowest bit, are forecast exactly" {
   // The 40 others fill the smallest filter, so that the misses reach the buckets.
   others = List.filled_by(40, i => "other_{i * 7919}").join(" ")
+  library = "library lib\nsizes {smallest}\nexports {others}"
   for exports in ["ab", "ab bA", "ab ac", "ac bB ab"] {
     program = "needs lib\nimports ab bA ac bB\n"
-    check_against_replays(
-      "library lib\nexports {others} {exports}\nprogram a\n{program}program b\n{program}",
-      0,
-    )
+    check_against_replays("{library} {exports}\nprogram a\n{program}program b\n{program}", 0)
   }
 }
 
@@ -74,14 +75,16 @@ test "forecasts match replays with hundreds of names" (
 ) {
   set_time_limit(120s)
   check_against_replays(crowded_manifest(seed, count, Sizes { order, buckets }), 0)
+  check_against_replays(crowded_manifest(seed, count, smallest), 0)
 }
 
 test "forecasts match replays with thousands of names, and the largest filter" {
   set_time_limit(120s)
   check_against_replays(crowded_manifest(1, 2000, Sizes { order: max_order, buckets: 4096 }), 0)
+  check_against_replays(crowded_manifest(1, 2000, smallest), 0)
 }
 
-test "the sizes that are tried include the smallest and today's" {
+test "the sizes that are tried include the least and today's" {
   forecast = forecasts_for("library lib\nexports a b c\nsizes words=64 buckets=100")[0]
   expect Set.of(forecast.choices.map(choice => choice.sizes.words())).keys() == [1, 2, 4, 64]
   expect Set.of(forecast.choices.map(choice => Int(choice.sizes.buckets))).keys()

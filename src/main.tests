@@ -128,25 +128,25 @@ test "a library keeps room for the exports that no listed program imports" with 
   })
 }
 
-test "the least budget gives the smallest sizes, and a byte less is refused" with scenarios {
+test "the least budget gives the least sizes, and a byte less is refused" with scenarios {
   with_tool(() => {
     expected = """
-      Budget: 408 bytes
+      Budget: 440 bytes
                    bytes  comparisons
         today        896          463
-        suggested    408          654
+        suggested    440          480
 
       Suggested sizes: 4
         saved  bytes  per byte  library         today                suggested
+            2     -4            libpollen.so.2  words=1 buckets=3    words=1 buckets=2
+            0     -4            libburrow.so.0  words=1 buckets=3    words=1 buckets=2
            -1   -384            libchirp.so.1   words=16 buckets=67  words=1 buckets=1
-           -2     -8            libpollen.so.2  words=1 buckets=3    words=1 buckets=1
-           -6     -8            libburrow.so.0  words=1 buckets=3    words=1 buckets=1
-         -182    -88            libbase.so.1    words=4 buckets=17   words=1 buckets=1
+          -18    -64            libbase.so.1    words=4 buckets=17   words=1 buckets=7
 
       """
-    expect run_command("audit meadow --budget 408").stdout.ends_with(expected)
-    expect run_command("audit meadow --budget 407")
-      == refusal("the budget is too small: the sections need at least 408 bytes")
+    expect run_command("audit meadow --budget 440").stdout.ends_with(expected)
+    expect run_command("audit meadow --budget 439")
+      == refusal("the budget is too small: the sections need at least 440 bytes")
     expect run_command("audit meadow --budget=-1").exit_code == 2
     expect run_command("audit meadow --budget {1 << 56}").stdout.contains("suggested")
   })

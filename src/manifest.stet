@@ -5,6 +5,8 @@ import ./sizes { BucketCount, Sizes, max_buckets }
 
 pub data Library { name: Text, exports: List<Name>, sizes: Sizes }
 
+pub fn Library.least_sizes(self) -> Sizes { Sizes.least(@exports.size, @sizes) }
+
 // `order` has positions in the manifest's libraries.
 pub data Program { name: Text, order: List<Size>, imports: List<Name> }
 

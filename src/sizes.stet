@@ -27,6 +27,20 @@ pub spec fn Sizes.leaves_room(self, exports: Int, today: Sizes) -> Bool {
     and (4 * @buckets >= exports or @buckets >= today.buckets)
 }
 
+// The least sizes that may be suggested for a library.
+pub fn Sizes.least(exports: Size, today: Sizes) -> Sizes {
+  claim result.leaves_room(exports, today)
+  claim every other: Sizes {
+    if other.leaves_room(exports, today) {
+      result.order <= other.order and result.buckets <= other.buckets
+    }
+  }
+
+  var order: Order = 0
+  while order < today.order and (32 << order) < exports { order += 1 }
+  Sizes { order, buckets: exports.ceil_div(4).clamp(1, today.buckets) }
+}
+
 const linker_buckets = [
   2, 3, 17, 37, 67, 97, 131, 197, 263, 521, 1031, 2053, 4099, 8209, 16411, 32771,
 ]

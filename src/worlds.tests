@@ -97,8 +97,14 @@ pub fn World.bytes(self) -> Int {
 
 pub fn World.least_bytes(self) -> Int {
   var smallest = copy self
-  for edit library in smallest.libraries { library.sizes = ModelSizes { order: 0, buckets: 1 } }
+  for edit library in smallest.libraries { library.sizes = library.least_sizes() }
   smallest.bytes()
+}
+
+// One word is enough for the whole vocabulary.
+pub fn ModelLibrary.least_sizes(self) -> ModelSizes {
+  quarter = (Set.of(@exports).size + 3) / 4
+  ModelSizes { order: 0, buckets: min(max(quarter, 1), @sizes.buckets) }
 }
 
 pub fn World.comparisons(self) -> Int {

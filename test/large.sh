@@ -73,9 +73,27 @@ check_promise() {
 
 check_promise before
 
-# The least budget leaves one word and one bucket for each library.
-least=$((3000 * 28 + 4 * $(grep -c '^exports' today.txt)))
+# The least budget leaves a word for every 32 exports and a bucket for every 4. GNU ld gives each of
+# these libraries more than that today.
+least=$(awk '$1 == "library" { library = $2 }
+$1 == "exports" { exports[library]++ }
+END {
+  for (library in exports) {
+    count = exports[library]
+    words = 1
+    while (32 * words < count) words *= 2
+    bytes += 16 + 8 * words + 4 * int((count + 3) / 4) + 4 * count
+  }
+
+  print bytes
+}' today.txt)
 audit today.txt tight --budget "$least"
 set -- $(totals tight suggested)
 [ "$1" = "$least" ] || fail "the suggestion takes $1 bytes, and the budget is $least"
 check_promise tight
+
+# Today's sizes always fit, even if they're one word and one bucket for each library.
+awk '{ print } $1 == "library" { print "sizes words=1 buckets=1" }' today.txt > starved.txt
+audit starved.txt starved
+[ "$(totals starved suggested)" = "$(totals starved today)" ] || fail "the starved sizes changed"
+[ "$(findings starved)" = "$(findings before)" ] || fail "the starved sizes changed the findings"
