@@ -92,6 +92,39 @@ test "the sizes that are tried include the least and today's" {
   expect forecast.choices.size == 4 * 7
 }
 
+fn sizes_tried(exports: Size, today: Sizes) -> List<Sizes> {
+  names = List.filled_by(exports, i => "f{i}").join(" ")
+  forecast = forecasts_for("library lib\nsizes {today}\nexports {names}")[0]
+  forecast.choices.map(choice => choice.sizes)
+}
+
+test "the least and each larger size are tried, in every pairing" (
+  exports: Exports,
+  order: LargeOrder,
+  buckets: ManyBuckets,
+) {
+  today = Sizes { order, buckets }
+  least = Sizes.least(exports, today)
+  candidates = sizes_tried(exports, smallest) + [least, today]
+  orders = Set.of(candidates.map(sizes => sizes.order).filter(each => each >= least.order))
+  counts = Set.of(candidates.map(sizes => sizes.buckets).filter(each => each >= least.buckets))
+
+  tried = sizes_tried(exports, today)
+  expect tried.size == orders.size * counts.size
+  for each_order in orders {
+    for count in counts {
+      expect tried.has(Sizes { order: each_order, buckets: count })
+    }
+  }
+}
+
+test "a least number of buckets that isn't prime is tried, and the primes above it" {
+  tried = sizes_tried(33, Sizes { order: 3, buckets: 67 })
+  expect Set.of(tried.map(sizes => sizes.words())).keys() == [2, 4, 8, 16, 32, 64]
+  expect Set.of(tried.map(sizes => Int(sizes.buckets))).keys()
+    == [9, 11, 17, 23, 37, 53, 79, 113, 67]
+}
+
 test "a large library is tried with up to two words and four buckets for each export" {
   exports = List.filled_by(1024, i => "f{i}").join(" ")
   choices = forecasts_for("library lib\nexports {exports}")[0].choices

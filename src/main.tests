@@ -152,6 +152,53 @@ test "the least budget gives the least sizes, and a byte less is refused" with s
   })
 }
 
+test "the least sizes go by the number of exports, or by today's sizes if those are less"
+    with scenarios {
+  input = "library liba\nsizes words=8 buckets=67\n{numbered_exports("a", 32)}"
+    + "library libb\nsizes words=8 buckets=67\n{numbered_exports("b", 33)}"
+    + "library libc\nsizes words=1 buckets=67\n{numbered_exports("c", 65)}"
+    + "library libd\nsizes words=8 buckets=2\n{numbered_exports("d", 65)}"
+    + "library libe\nsizes words=2 buckets=5\n"
+    + "program tool\nneeds liba libb libc libd libe\nimports a32 b33 c65 d65\n"
+  with_tool(() => {
+    stdout = """
+      5 libraries, 1 program, 4 lookups, 54 comparisons
+
+      Slowest programs: 1
+        comparisons  filters  hashes  names  lookups  program
+                 54       10      40      4        4  tool
+
+      Slowest names: 4
+        comparisons  lookups  name
+                 38        1  d65
+                  7        1  c65
+                  5        1  b33
+                  4        1  a32
+
+      Missing names: none
+
+      Hidden definitions: none
+
+      Budget: 1,080 bytes
+                   bytes  comparisons
+        today      1,908           54
+        suggested  1,080           70
+
+      Suggested sizes: 5
+        saved  bytes  per byte  library  today               suggested
+            0    -32            libd     words=8 buckets=2   words=4 buckets=2
+            0    -24            libe     words=2 buckets=5   words=1 buckets=1
+           -3   -280            libb     words=8 buckets=67  words=2 buckets=9
+           -5   -292            liba     words=8 buckets=67  words=1 buckets=8
+           -8   -200            libc     words=1 buckets=67  words=1 buckets=17
+
+      """
+    expect run_command("audit - --budget 1080", input: input) == CommandResult { stdout }
+    expect run_command("audit - --budget 1079", input: input)
+      == refusal("the budget is too small: the sections need at least 1080 bytes")
+  })
+}
+
 test "audit exits with 1 for a missing name or a hidden definition, and otherwise 0"
     with scenarios {
   libraries = "library a\nexports x y\nlibrary b\nexports y\nprogram p\nneeds a b\n"
