@@ -207,7 +207,15 @@ test "audit exits with 1 for a missing name or a hidden definition, and otherwis
     expect run_command("audit -", input: libraries + "imports y").exit_code == 1
     expect run_command("audit -", input: libraries + "imports z").exit_code == 1
     expect run_command("audit -", input: "program p\nimports x").exit_code == 1
-    expect run_command("audit -", input: "").exit_code == 0
+    expect run_command("audit -", input: "program p").exit_code == 0
+  })
+}
+
+test "audit refuses a manifest with no programs, with libraries or without" with scenarios {
+  libraries = "# The programs were never written.\nlibrary libbase\nexports open close\n"
+  with_tool(() => {
+    expect run_command("audit -", input: each("", libraries))
+      == refusal("the manifest has no programs")
   })
 }
 
