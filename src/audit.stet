@@ -48,9 +48,9 @@ pub spec fn lists_hidden(distribution: Manifest, findings: [Hidden]) -> Bool {
     }
 }
 
-// Each import has exactly one library to come from.
+// There's a program to check, and each import has exactly one library to come from.
 pub spec fn is_clean(distribution: Manifest) -> Bool {
-  every program, listed in distribution.programs {
+  not distribution.programs.is_empty() and every program, listed in distribution.programs {
     every name in listed.imports { candidates(distribution, program, name).size == 1 }
   }
 }

@@ -66,6 +66,9 @@ fn run_audit(distribution: Manifest, options: AuditOptions) -> u8 {
     result == if audit.is_clean(distribution) { 0 } else { 1 }
   }
 
+  // There's no report unless a program was checked.
+  claim before print(_) { not distribution.programs.is_empty() }
+
   // The reports of what's missing and hidden are made from the right lists, and are printed.
   claim before report.missing_names(_, listed) { audit.lists_missing(distribution, listed) }
   claim before report.hidden_definitions(_, listed) { audit.lists_hidden(distribution, listed) }

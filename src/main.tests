@@ -219,6 +219,19 @@ test "audit refuses a manifest with no programs, with libraries or without" with
   })
 }
 
+test "a manifest that's cut short before its first program never passes" (sample: Sample)
+    with scenarios {
+  lines = sample.each_world().manifest().lines().map(line => "{line}\n")
+  first_program =
+    lines.find_where(line => line.starts_with("program")) else panic("a world has some")
+  with_tool(
+    () => for kept in 0..=first_program {
+      expect run_command("audit -", input: lines[..kept].join(""))
+        == refusal("the manifest has no programs")
+    }
+  )
+}
+
 test "lookups explains each of a program's imports" with scenarios {
   with_tool(() => {
     stdout = """
