@@ -7,8 +7,6 @@
 - **Is a name hidden if no program imports it?** Here it isn't, since nobody can pick up the wrong
   function through it. A definition is hidden when a program imports the name, and an earlier
   library in that program's order exports it too.
-- **Should a manifest with no programs be refused?** Here it isn't. Even an empty one passes with 0,
-  so `generate | symaudit audit -` passes if `generate` dies before it writes a program.
 - **Should the suggestion be the best combination that fits?** Here it's the best rate first, which
   is quick. On the example that's within 3% of the fewest comparisons at each budget up to 1,200
   bytes, but on small generated manifests it has cost 33 where 18 was possible.
@@ -26,6 +24,7 @@
 7. If today's sizes fit the budget, the suggested ones never cost more comparisons.
 8. No library is ever told to have fewer words or fewer buckets than its least sizes, which README.md
    defines.
+9. An audit never passes on a manifest that has no programs.
 
 ## Other rules
 
@@ -47,6 +46,8 @@
   four for each export. Every pairing of the two is tried.
 - A budget that the least sizes of all the libraries would exceed is refused, with their total, and
   no report is printed.
+- `audit` reports a mistake in a line ahead of a lack of programs, and that ahead of a budget that's
+  too small. A program that needs and imports nothing still counts as a program.
 - `--top` cuts only the lists of slowest programs and names. Findings and changes are listed in full.
 - Changes that add no bytes and lose no comparisons are listed first, then those that add bytes, best
   rate first, and last those that give up comparisons.

@@ -17,6 +17,10 @@ Build it with `stet build -o tmp/symaudit`, and try it on the invented distribut
 a mistake in its arguments or its manifest. A million exports and three million imports take about
 2 seconds and 350 MB on four cores.
 
+`audit` also refuses a manifest that has no programs, with 2 and no report. But a manifest that's cut
+short after some program can't be told from a whole one, and may pass. So if a script writes the
+manifest, check that script's exit code too.
+
 ## The manifest
 
     # A word that begins with # starts a comment. Indenting is optional.
@@ -88,7 +92,9 @@ Proved, for any manifest once it's been read:
   if none does. That holds at every size, so no suggestion can change a binding.
 - The list of missing names has every import that none of its program's libraries exports, and no
   other. The list of hidden definitions has every import that several of them export, with the first
-  and all of the rest, and no other. The audit's result is 0 just when both are empty.
+  and all of the rest, and no other. If the audit isn't refused, its result is 0 just when both are
+  empty.
+- An audit of a manifest with no programs never passes.
 - `lookups` traces each of the program's imports to that first library, and to all that it hides.
 - The suggestion has sizes for each library, with no fewer words or buckets than its least sizes. If
   you use all of them, the sections are within the budget that was asked for. A budget is refused
@@ -110,6 +116,7 @@ Only tested:
 - Reading the manifest: that each name, needed library and size ends up where it was listed, and
   that no line is taken for part of the one before.
 - Reading the command line, and passing the audit's result on as the exit code.
+- That a refusal has the right message, exits with 2 and prints nothing else.
 - The text of the reports, and that no finding or change is listed twice. The printed findings,
   suggestions, lookups and slowest programs are compared with a slow model of the loader, and a
   large distribution is audited again with its suggested sizes.

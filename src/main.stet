@@ -93,6 +93,8 @@ fn run_audit(distribution: Manifest, options: AuditOptions) -> u8 {
   }
 
   programs = distribution.programs
+  if programs.is_empty() { fail Refused { message: "the manifest has no programs" } }
+
   replay.Replay { sections, startups } =
     replay.run(distribution.libraries, distribution.sizes(), programs)
   missing = audit.missing_names(distribution, startups)

@@ -219,6 +219,64 @@ test "audit refuses a manifest with no programs, with libraries or without" with
   })
 }
 
+test "having no programs is reported after a mistake in a line, and before a small budget"
+    with scenarios {
+  with_tool(() => {
+    expect run_command("audit - --budget 1", input: "library a\nlibrary")
+      == refusal("line 2: library takes exactly one name")
+    expect run_command("audit - --budget 1", input: "library libbase\nexports open close\n")
+      == refusal("the manifest has no programs")
+  })
+}
+
+test "a program that needs and imports nothing is audited" with scenarios {
+  with_tool(() => {
+    stdout = """
+      0 libraries, 1 program, 0 lookups, 0 comparisons
+
+      Slowest programs: 1
+        comparisons  filters  hashes  names  lookups  program
+                  0        0       0      0        0  static
+
+      Slowest names: none
+
+      Missing names: none
+
+      Hidden definitions: none
+
+      Budget: 0 bytes
+                   bytes  comparisons
+        today          0            0
+        suggested      0            0
+
+      Suggested sizes: none
+
+      """
+    expect run_command("audit -", input: "program static\n") == CommandResult { stdout }
+  })
+}
+
+test "only audit needs a manifest to have programs" with scenarios {
+  input = "library libbase\nexports open close\n"
+  with_tool(() => {
+    stdout = """
+      libbase: 2 exports in 40 bytes, words=1 buckets=2
+
+      Filter: 4 of 64 bits set, shift 6
+        word  bits
+           0  0080020028000000
+
+      Buckets: 1 of 2 in use
+        bucket  symbol  stored hash  name
+             1       1  7c9bd776     open
+                     2  0f3b9a5b     close
+
+      """
+    expect run_command("section - libbase", input: input) == CommandResult { stdout }
+    expect run_command("lookups - tool", input: input) == refusal("there's no program named tool")
+  })
+}
+
 test "a manifest that's cut short before its first program never passes" (sample: Sample)
     with scenarios {
   lines = sample.each_world().manifest().lines().map(line => "{line}\n")
