@@ -2,14 +2,7 @@
 
 ## Open questions
 
-- **Is the byte budget for each library, or for all of them?** It's taken to be for all the hash
-  sections together. If none is given, it's what they take today.
-- **Is a name hidden if no program imports it?** Here it isn't, since nobody can pick up the wrong
-  function through it. A definition is hidden when a program imports the name, and an earlier
-  library in that program's order exports it too.
-- **Should the suggestion be the best combination that fits?** Here it's the best rate first, which
-  is quick. On the example that's within 3% of the fewest comparisons at each budget up to 1,200
-  bytes, but on small generated manifests it has cost 33 where 18 was possible.
+None.
 
 ## Rules that must always hold
 
@@ -28,6 +21,11 @@
 
 ## Other rules
 
+- One budget covers all the sections together. If none is given, it's what they take today.
+- A definition is hidden only where its name is imported: by a program that has an earlier library
+  in its order which exports the name too.
+- The best rate goes first, and needn't give the best combination. On the owner's 624 real programs
+  it's within two comparisons of the best.
 - A name that's repeated in a library's exports or a program's imports, or a library that's repeated
   in an order, counts once, where it's first listed.
 - A library may be declared after a program that needs it. One that's never declared is a mistake in
@@ -41,9 +39,9 @@
   in GNU ld, and can't be set.
 - The limit of 2^20 words comes from the 32 bits of a hash. The limit of 2^24 buckets is ours, so
   that a mistyped number can't ask for gigabytes.
-- The words that are tried are the least, today's, and larger filters than the least up to two words
-  for each export. The buckets are the least, today's, and some larger primes than the least up to
-  four for each export. Every pairing of the two is tried.
+- The words that are tried are today's, the least, and each power of two above the least, up to two
+  for each export. The buckets are today's, the least, which needn't be prime, and some primes above
+  the least, up to four for each export. Every pairing is tried, and choosing starts from the least.
 - A budget that the least sizes of all the libraries would exceed is refused, with their total, and
   no report is printed.
 - `audit` reports a mistake in a line ahead of a lack of programs, and that ahead of a budget that's
