@@ -20,7 +20,10 @@ pub fn advise(distribution: Manifest, startups: [Startup], limit: Size?) -> Advi
   proved require are_bound(distribution.libraries, distribution.programs, startups)
   spec libraries = distribution.libraries
   spec today_bytes = libraries.sum(library => section_bytes(library.exports, library.sizes))
-  spec least = libraries.sum(library => section_bytes(library.exports, library.least_sizes()))
+  spec least = libraries.sum(library => {
+    section_bytes(library.exports, Sizes.least(library.exports.size, library.sizes))
+  })
+
   spec asked = limit else today_bytes
 
   // A budget is refused only if the least sizes don't fit, and so never if today's do.
