@@ -15,8 +15,8 @@ None.
 5. Every hidden definition of an imported name is reported, and nothing else is called hidden.
 6. A saving that's promised is the saving that I get when I use those sizes.
 7. If today's sizes fit the budget, the suggested ones never cost more comparisons.
-8. No library is ever told to have fewer words or fewer buckets than its least sizes, which README.md
-   defines.
+8. No library is ever told to have fewer words or fewer buckets than its least sizes, which
+   README.md defines.
 9. An audit never passes on a manifest that has no programs.
 
 ## Other rules

@@ -17,8 +17,8 @@ Build it with `stet build -o tmp/symaudit`, and try it on the invented distribut
 a mistake in its arguments or its manifest. A million exports and three million imports take about
 2 seconds and 350 MB on four cores.
 
-`audit` also refuses a manifest that has no programs, with 2 and no report. But a manifest that's cut
-short after some program can't be told from a whole one, and may pass. So if a script writes the
+`audit` also refuses a manifest that has no programs, with 2 and no report. But a manifest that's
+cut short after some program can't be told from a whole one, and may pass. So if a script writes the
 manifest, check that script's exit code too.
 
 ## The manifest
@@ -78,7 +78,7 @@ those that aren't listed, no library is told to go below its *least sizes*:
 - Its least buckets are a quarter of its exports, rounded up and at least 1, or today's buckets if
   those are fewer.
 
-So today's sizes are always allowed, and a `sizes` line may give smaller ones than would be suggested.
+So today's sizes are always allowed, however small a `sizes` line makes them.
 
 ## What's proved and what's tested
 
