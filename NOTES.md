@@ -18,23 +18,38 @@ None.
 8. No library is ever told to have fewer words or fewer buckets than its least sizes, which
    README.md defines.
 9. An audit never passes on a manifest that has no programs.
+10. A program loads exactly the libraries that its needs reach, directly or through others, each
+    once.
+11. Every rule about a program's imports, findings and promised savings holds for the imports of the
+    libraries that it loads too.
+12. `bindings`, `lookups` and `audit` never disagree about a binding.
 
 ## Other rules
 
 - One budget covers all the sections together. If none is given, it's what they take today.
-- A definition is hidden only where its name is imported: by a program that has an earlier library
-  in its order which exports the name too.
+- A definition is hidden only where its name is imported: by a program, or a library that it loads,
+  when an earlier library in that program's order exports the name too.
 - The best rate goes first, and needn't give the best combination. On the owner's 624 real programs
   it's within two comparisons of the best.
-- A name that's repeated in a library's exports or a program's imports, or a library that's repeated
-  in an order, counts once, where it's first listed.
-- A library may be declared after a program that needs it. One that's never declared is a mistake in
-  the manifest, as is declaring a library or a program twice.
+- A name that's repeated in one block's exports or in its imports, or a library that's repeated in
+  its needs, counts once, where it's first listed. A name that two importers list is two lookups.
+- A library may be declared after whatever needs it. One that's never declared is a mistake in the
+  manifest, even if no program loads the library that needs it. So is declaring a library or a
+  program twice.
+- Of several needs of undeclared libraries, the earliest is reported. Any other mistake in a line is
+  reported ahead of them all.
 - A manifest is UTF-8. Names are compared byte for byte, and can't hold a control character.
 - A line ends with LF or CR LF. Any other line break in the middle of a line, such as a CR by
   itself, is a mistake in the manifest, even in a comment.
 - Symbols have no versions, none is weak, and a program exports nothing.
-- Each program starts once, and looks up all of its imports then. No lookup is cached.
+- Each program starts once, and looks up all of its own and its libraries' imports then. No lookup
+  is cached. A library that no program loads makes no lookups, and so has no findings.
+- One line of findings stands for all the programs in which a library's import is missing, or binds
+  to the same library and hides the same ones in the same order. The headings count it once, as they
+  would a program's own: 1 for a missing name, and 1 for each definition that's hidden. A program's
+  own findings are never merged.
+- `bindings` has a row for each library that a name binds to, whatever that hides. It exits with 0
+  even if a name is missing, needs no programs, and refuses an unknown library as `section` does.
 - Within a bucket, symbols are in the manifest's order. A filter's shift follows from its words, as
   in GNU ld, and can't be set.
 - The limit of 2^20 words comes from the 32 bits of a hash. The limit of 2^24 buckets is ours, so
@@ -50,4 +65,5 @@ None.
 - Changes that add no bytes and lose no comparisons are listed first, then those that add bytes, best
   rate first, and last those that give up comparisons.
 - A name's cost in the report is its total over all programs. Tied programs keep the manifest's
-  order, and tied names the order in which they're first imported.
+  order. Tied names, findings and tied rows of `lookups` are in the order in which their lookups are
+  first made, and the rows of one name in `bindings` in the order of their first programs.
