@@ -277,6 +277,20 @@ test "only audit needs a manifest to have programs" with scenarios {
   })
 }
 
+// A cut can take away a library that an earlier one needs, and that mistake is reported first.
+fn first_unknown_need(lines: [Text]) -> Text? {
+  for at, line in lines {
+    needs = line.strip_prefix("needs") else continue
+    for name in needs.words() {
+      if not lines.has("library {name}\n") {
+        return "line {at + 1}: there's no library named {name}"
+      }
+    }
+  }
+
+  none
+}
+
 test "a manifest that's cut short before its first program never passes" (sample: Sample)
     with scenarios {
   lines = sample.each_world().manifest().lines().map(line => "{line}\n")
@@ -285,7 +299,7 @@ test "a manifest that's cut short before its first program never passes" (sample
   with_tool(
     () => for kept in 0..=first_program {
       expect run_command("audit -", input: lines[..kept].join(""))
-        == refusal("the manifest has no programs")
+        == refusal(first_unknown_need(lines[..kept]) else "the manifest has no programs")
     }
   )
 }
@@ -359,6 +373,16 @@ test "a mistake is explained, and exits with 2" with scenarios {
     expect run_command("section - a", input: "\nlibrary")
       == refusal("line 2: library takes exactly one name")
     expect run_command("section meadow").exit_code == 2
+  })
+}
+
+test "needing an undeclared library is a mistake, even in a library that nothing loads"
+    with scenarios {
+  input = "program app\nneeds libc\nlibrary libidle\nneeds libc libgone\nlibrary libc\n"
+    + "program late\nneeds liblost\n"
+  with_tool(() => {
+    expect run_command("audit -", input: input)
+      == refusal("line 4: there's no library named libgone")
   })
 }
 
@@ -510,11 +534,7 @@ test "the printed lookups match the model" (sample: Sample) with scenarios {
     unpadded("{counts} {spelling(lookup.word)} {bound} {notes.join("; ")}")
   })
 
-  order = if program.needs.is_empty() {
-    "no libraries"
-  } else {
-    library_list(Set.of(program.needs).keys())
-  }
+  order = if program.needs.is_empty() { "no libraries" } else { library_list(world.order(program)) }
 
   with_tool(() => {
     lines = run_command("lookups - app1", input: world.manifest()).stdout

@@ -1,14 +1,16 @@
 // Reads the text that lists a distribution's libraries and programs. README.md gives its format.
 import ./filter { Order, max_order }
 import ./names { Name, Names, has_no_repeats }
+import ./order { load_order }
 import ./sizes { BucketCount, Sizes, max_buckets }
 
-pub data Library { name: Text, exports: List<Name>, sizes: Sizes }
+// Here and in a Program, other libraries are given by their positions in the manifest.
+pub data Library { name: Text, exports: List<Name>, sizes: Sizes, needs: List<Size> }
 
 pub fn Library.least_sizes(self) -> Sizes { Sizes.least(@exports.size, @sizes) }
 
-// `order` has positions in the manifest's libraries.
-pub data Program { name: Text, order: List<Size>, imports: List<Name> }
+// `order` has all the libraries that it loads: its own needs, and then those that they lead to.
+pub data Program { name: Text, needs: List<Size>, order: List<Size>, imports: List<Name> }
 
 pub type Manifest {
   pub readonly names: Names,
@@ -42,6 +44,7 @@ pub type Problem =
   | declared_twice(Text)
   | outside_library(Text)
   | outside_program(Text)
+  | outside_block(Text)
   | unknown_library(Text)
   | bad_sizes
   | bad_words
@@ -61,6 +64,7 @@ pub BadLine is Shown {
       :declared_twice(what) => "{what} is declared twice"
       :outside_library(keyword) => "{keyword} belongs under a library"
       :outside_program(keyword) => "{keyword} belongs under a program"
+      :outside_block(keyword) => "{keyword} belongs under a library or a program"
       :unknown_library(name) => "there's no library named {name}"
       :bad_sizes => "expected sizes words=N buckets=N"
       :bad_words => "words has to be a power of two from 1 to {1 << max_order}"
@@ -104,16 +108,18 @@ fn has_line_break(line: Str) -> Bool {
 }
 
 type Block = nothing_yet | library | program
-type LibraryDraft { exports: List<Name> = [], sizes: Sizes? = none }
-type ProgramDraft { needs: List<Need> = [], imports: List<Name> = [] }
+type LibraryDraft { exports: List<Name> = [], sizes: Sizes? = none, uses: Uses = Uses {} }
 
-// A library may be declared after a program that needs it, so these are resolved at the end.
-type Need { library: Text, line: Int }
+// What a library or a program takes from libraries.
+type Uses { needs: List<Need> = [], imports: List<Name> = [] }
+
+// A library may be declared after whatever needs it, so these are resolved at the end.
+type Need { library: Str, line: Int }
 
 type Parser {
   names: Names,
   libraries: Map<Text, LibraryDraft> = Map(),
-  programs: Map<Text, ProgramDraft> = Map(),
+  programs: Map<Text, Uses> = Map(),
   block: Block = :nothing_yet,
   block_name: Text = "",
   block_line: Int = 0,
@@ -143,7 +149,7 @@ fn Parser.read_line(edit self, number: Int, keyword: Str, words: [Str]) fails Pr
       is_new = if @block is :library {
         @libraries.put(name, LibraryDraft {}) is none
       } else {
-        @programs.put(name, ProgramDraft {}) is none
+        @programs.put(name, Uses {}) is none
       }
 
       if not is_new { fail Problem.declared_twice("{keyword} {name}") }
@@ -157,7 +163,7 @@ fn Parser.read_line(edit self, number: Int, keyword: Str, words: [Str]) fails Pr
       if library.sizes is not none { fail Problem.sizes_twice }
       library.sizes = parse_sizes(words)
     }
-    "needs" => @program(keyword).needs.append(words.map(library => Need { library, line: number }))
+    "needs" => @uses(keyword).needs.append(words.map(library => Need { library, line: number }))
     "imports" => {
       listed = @new_in_block(words)
       @program(keyword).imports.extend(listed)
@@ -171,9 +177,17 @@ fn Parser.library(edit self, keyword: Str) -> edit LibraryDraft fails Problem {
   @libraries.get(@block_name) else panic("a library is added when its block begins")
 }
 
-fn Parser.program(edit self, keyword: Str) -> edit ProgramDraft fails Problem {
+fn Parser.program(edit self, keyword: Str) -> edit Uses fails Problem {
   if @block is not :program { fail Problem.outside_program(keyword) }
   @programs.get(@block_name) else panic("a program is added when its block begins")
+}
+
+fn Parser.uses(edit self, keyword: Str) -> edit Uses fails Problem {
+  match @block {
+    :nothing_yet => fail Problem.outside_block(keyword)
+    :library => @library(keyword).uses
+    :program => @program(keyword)
+  }
 }
 
 // Returns the names among these that the current block hasn't listed before.
@@ -203,33 +217,50 @@ fn Parser.new_in_block(edit self, words: [Str]) -> List<Name> fails Problem {
 }
 
 fn Parser.finish(take self) -> Manifest fails BadLine {
-  var libraries = List<Library>(), positions = Map<Text, Size>()
-  for name, draft in take @libraries {
-    invariant every _, position in positions { position < libraries.size }
+  if @earliest_unknown_need() is some(need) {
+    fail BadLine { number: need.line, problem: :unknown_library(need.library) }
+  }
 
-    positions[name] = libraries.size
+  var positions = Map<Text, Size>()
+  for name, _ in @libraries { positions[name] = positions.size }
+
+  var libraries = List<Library>()
+  for name, draft in take @libraries {
     sizes = draft.sizes else Sizes.from_linker(draft.exports.size)
-    libraries.push(Library { name, exports: draft.exports, sizes })
+    needs = resolve(draft.uses.needs, positions)
+    libraries.push(Library { name, exports: draft.exports, sizes, needs })
   }
 
   var programs = List<Program>()
   for name, draft in take @programs {
     invariant every program in programs { is_order(program.order, libraries.size) }
 
-    var order = Set<Size>()
-    for need in draft.needs {
-      invariant every position in order { position < libraries.size }
-
-      position = positions.get(need.library)
-        else fail BadLine { number: need.line, problem: :unknown_library(need.library) }
-
-      order.add(position)
-    }
-
-    programs.push(Program { name, order: order.keys(), imports: draft.imports })
+    needs = resolve(draft.needs, positions)
+    order = load_order(libraries, needs)
+    programs.push(Program { name, needs, order, imports: draft.imports })
   }
 
   Manifest { names: take @names, libraries, programs }
+}
+
+fn Parser.earliest_unknown_need(self) -> Need? {
+  unknown = @libraries.filter_map((_, draft) => @first_unknown(draft.uses.needs))
+    + @programs.filter_map((_, draft) => @first_unknown(draft.needs))
+  unknown.min_by(need => need.line)
+}
+
+fn Parser.first_unknown(self, needs: [Need]) -> Need? {
+  needs.first_where(need => not @libraries.has(need.library))
+}
+
+// A library that's needed twice stays where it's first listed.
+fn resolve(needs: [Need], positions: Map<Text, Size>) -> List<Size> {
+  var resolved = Set<Size>()
+  for need in needs {
+    resolved.add(positions.get(need.library) else panic("an unknown library has been refused"))
+  }
+
+  resolved.keys()
 }
 
 fn parse_sizes(words: [Str]) -> Sizes fails Problem {

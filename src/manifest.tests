@@ -17,12 +17,13 @@ test "every part of the format" {
       sizes words=4 buckets=7
       exports free
     library libui
+      needs libc
     """)
 
   [libc, libui] = manifest.libraries else panic("there are two libraries")
   expect libc.name == "libc" and spellings(manifest, libc.exports) == "malloc free"
   expect libc.sizes == Sizes { order: 2, buckets: 7 }
-  expect libui == Library { name: "libui", exports: [], sizes: Sizes.from_linker(0) }
+  expect libui == Library { name: "libui", exports: [], sizes: Sizes.from_linker(0), needs: [0] }
 
   [editor] = manifest.programs else panic("there's one program")
   expect editor.name == "editor" and editor.order == [1, 0]
@@ -37,6 +38,8 @@ test "a repeat counts once, where it's first listed" {
       exports y z
     library b
       exports x
+      needs b b a
+      needs b
     program a
       needs b a b
       needs a
@@ -45,13 +48,23 @@ test "a repeat counts once, where it's first listed" {
 
   expect manifest.libraries.map(library => spellings(manifest, library.exports)) == ["x y z", "x"]
   expect manifest.libraries[0].sizes == Sizes.from_linker(3)
+  expect manifest.libraries[1].needs == [1, 0]
   expect manifest.programs[0].order == [1, 0]
   expect spellings(manifest, manifest.programs[0].imports) == "y x"
 }
 
 // Each inner list is one line. A program is declared before each library, so that most `needs`
 // lines name a later one.
-data ModelPair { needs: List<Picks>, imports: List<Words>, exports: List<Words> }
+data ModelPair { program: ModelUses, library: ModelUses, exports: List<Words> }
+data ModelUses { needs: List<Picks>, imports: List<Words> }
+
+fn needs_lines(lines: [Picks]) -> Text {
+  lines.map(picks => "needs {picks.map(pick => "lib{pick}").join(" ")}\n").join("")
+}
+
+fn first_needs(lines: [Picks]) -> List<Size> {
+  Set.of(lines.flat_map(picks => picks)).map(pick => Size(pick))
+}
 
 fn lines_of(keyword: Str, lines: [Words]) -> Text {
   lines.map(words => "{keyword} {words.map(word => spelling(word)).join(" ")}\n").join("")
@@ -64,12 +77,10 @@ fn first_mentions(lines: [Words]) -> Text {
 test "each block gets all of its own lines, and no others" (pairs: [ModelPair; 4]) {
   var text = ""
   for at, pair in pairs {
-    text.add("program app{at}\n{lines_of("imports", pair.imports)}")
-    for picks in pair.needs {
-      text.add("needs {picks.map(pick => "lib{pick}").join(" ")}\n")
-    }
-
+    text.add("program app{at}\n{lines_of("imports", pair.program.imports)}")
+    text.add(needs_lines(pair.program.needs))
     text.add("library lib{at}\n{lines_of("exports", pair.exports)}")
+    text.add(needs_lines(pair.library.needs))
   }
 
   manifest = parse(text)
@@ -78,9 +89,9 @@ test "each block gets all of its own lines, and no others" (pairs: [ModelPair; 4
     (library, program) = (manifest.libraries[at], manifest.programs[at])
     expect library.name == "lib{at}" and program.name == "app{at}"
     expect spellings(manifest, library.exports) == first_mentions(pair.exports)
-    expect spellings(manifest, program.imports) == first_mentions(pair.imports)
-    expect program.order.map(position => manifest.libraries[position].name)
-      == Set.of(pair.needs.flat_map(picks => picks)).map(pick => "lib{pick}")
+    expect spellings(manifest, program.imports) == first_mentions(pair.program.imports)
+    expect program.needs == first_needs(pair.program.needs)
+    expect library.needs == first_needs(pair.library.needs)
   }
 }
 
@@ -108,8 +119,17 @@ test complaint {
   "exports a"                       => "line 1: exports belongs under a library"
   "library a\nprogram a\nsizes"     => "line 3: sizes belongs under a library"
   "program a\nlibrary a\nimports b" => "line 3: imports belongs under a program"
-  "needs a"                         => "line 1: needs belongs under a program"
+  "needs a"                         => "line 1: needs belongs under a library or a program"
   "program a\nneeds b\nlibrary c"   => "line 2: there's no library named b"
+}
+
+// The earliest need of an undeclared library is reported, whoever has it.
+test complaint {
+  "library a\nneeds a c b"                 => "line 2: there's no library named c"
+  "library a\nneeds b\nprogram p\nneeds c" => "line 2: there's no library named b"
+  "program p\nneeds c\nlibrary a\nneeds b" => "line 2: there's no library named c"
+  "program p\nlibrary a\nneeds p"          => "line 3: there's no library named p"
+  "library a\nneeds b\nlibrary"            => "line 3: library takes exactly one name"
 }
 
 // Unicode ends a line at any of these, as well as at LF.

@@ -16,7 +16,7 @@ pub type Picks = List<Pick> where it.size <= 5
 pub type Extra = Int where -8 <= it <= 300
 
 pub data ModelSizes { order: Int where 0 <= it <= 4, buckets: Int where 1 <= it <= 48 }
-pub data ModelLibrary { exports: Words, sizes: ModelSizes }
+pub data ModelLibrary { exports: Words, sizes: ModelSizes, needs: Picks }
 pub data ModelProgram { needs: Picks, imports: Words }
 pub data World { libraries: [ModelLibrary; 4], programs: [ModelProgram; 3] }
 
@@ -32,6 +32,7 @@ fn Sample.busy(self) -> World {
   var rng = random.new(@seed), world = copy @sparse
   for edit library in world.libraries {
     library.exports = List<Word>.filled_by(8, _ => Word(rng.below(12)))
+    library.needs = List<Pick>.filled_by(rng.below(3), _ => Pick(rng.below(4)))
   }
 
   for edit program in world.programs {
@@ -61,6 +62,7 @@ pub fn World.manifest(self) -> Text {
   for at, library in @libraries {
     text.add("library lib{at}\nexports {library.exports.map(word => spelling(word)).join(" ")}\n")
     text.add("sizes words={1 << library.sizes.order} buckets={library.sizes.buckets}\n")
+    text.add("needs {library.needs.map(pick => "lib{pick}").join(" ")}\n")
   }
 
   for at, program in @programs {
@@ -71,10 +73,20 @@ pub fn World.manifest(self) -> Text {
   text
 }
 
+// Each round adds the libraries that are one need further away, and none is further than the last.
+pub fn World.order(self, program: ModelProgram) -> List<Pick> {
+  var order = Set.of(program.needs).keys()
+  for _ in @libraries {
+    order = Set.of(order + order.flat_map(pick => @libraries[pick].needs)).keys()
+  }
+
+  order
+}
+
 pub fn World.lookups(self, program: ModelProgram) -> List<ModelLookup> {
   Set.of(program.imports).keys().map(word => {
     var lookup = ModelLookup { word }
-    for pick in Set.of(program.needs) {
+    for pick in @order(program) {
       library = @libraries[pick]
       if lookup.library is none { library.count_search(edit lookup) }
       if library.exports.has(word) {
