@@ -5,7 +5,13 @@ import ./order { load_order }
 import ./sizes { BucketCount, Sizes, max_buckets }
 
 // Here and in a Program, other libraries are given by their positions in the manifest.
-pub data Library { name: Text, exports: List<Name>, sizes: Sizes, needs: List<Size> }
+pub data Library {
+  name: Text,
+  exports: List<Name>,
+  sizes: Sizes,
+  needs: List<Size>,
+  imports: List<Name>,
+}
 
 pub fn Library.least_sizes(self) -> Sizes { Sizes.least(@exports.size, @sizes) }
 
@@ -18,6 +24,7 @@ pub type Manifest {
   pub readonly programs: List<Program>,
 }
   claim every library in @libraries { is_name_list(@names, library.exports) }
+  claim every library in @libraries { is_name_list(@names, library.imports) }
   claim every program in @programs { is_name_list(@names, program.imports) }
   claim every program in @programs { is_order(program.order, @libraries.size) }
 
@@ -43,7 +50,6 @@ pub type Problem =
   | needs_one_name(Text)
   | declared_twice(Text)
   | outside_library(Text)
-  | outside_program(Text)
   | outside_block(Text)
   | unknown_library(Text)
   | bad_sizes
@@ -63,7 +69,6 @@ pub BadLine is Shown {
       :needs_one_name(keyword) => "{keyword} takes exactly one name"
       :declared_twice(what) => "{what} is declared twice"
       :outside_library(keyword) => "{keyword} belongs under a library"
-      :outside_program(keyword) => "{keyword} belongs under a program"
       :outside_block(keyword) => "{keyword} belongs under a library or a program"
       :unknown_library(name) => "there's no library named {name}"
       :bad_sizes => "expected sizes words=N buckets=N"
@@ -116,6 +121,9 @@ type Uses { needs: List<Need> = [], imports: List<Name> = [] }
 // A library may be declared after whatever needs it, so these are resolved at the end.
 type Need { library: Str, line: Int }
 
+// A library may import a name that it exports, so repeats are looked for in each list by itself.
+type Listing = exports | imports
+
 type Parser {
   names: Names,
   libraries: Map<Text, LibraryDraft> = Map(),
@@ -123,19 +131,31 @@ type Parser {
   block: Block = :nothing_yet,
   block_name: Text = "",
   block_line: Int = 0,
-  last_listed: List<Int> = [],  // For each name, the `block_line` of the last block that had it.
+
+  // For each name and each Listing, the `block_line` of the last block that had it there.
+  last_listed: List<[Int; 2]> = [],
 }
   claim every _, draft in @libraries { is_name_list(@names, draft.exports) }
+  claim every _, draft in @libraries { is_name_list(@names, draft.uses.imports) }
   claim every _, draft in @programs { is_name_list(@names, draft.imports) }
-  claim every name in @listed_in_block() { @is_marked(name) }
+  claim every name in @listed_in_block(:exports) { @is_marked(:exports, name) }
+  claim every name in @listed_in_block(:imports) { @is_marked(:imports, name) }
 
-spec fn Parser.listed_in_block(self) -> List<Name> {
-  if @block is :library and @libraries.get(@block_name) is some(draft) { return draft.exports }
-  if @block is :program and @programs.get(@block_name) is some(draft) { return draft.imports }
+spec fn Parser.listed_in_block(self, listing: Listing) -> List<Name> {
+  if @block is :library and @libraries.get(@block_name) is some(draft) {
+    return if listing is :exports { draft.exports } else { draft.uses.imports }
+  }
+
+  if @block is :program and listing is :imports and @programs.get(@block_name) is some(draft) {
+    return draft.imports
+  }
+
   []
 }
 
-spec fn Parser.is_marked(self, name: Name) -> Bool { @last_listed.get(name.id) == @block_line }
+spec fn Parser.is_marked(self, listing: Listing, name: Name) -> Bool {
+  @last_listed.get(name.id) is some(lines) and lines[Int(listing)] == @block_line
+}
 
 fn Parser.read_line(edit self, number: Int, keyword: Str, words: [Str]) fails Problem {
   from words
@@ -155,7 +175,7 @@ fn Parser.read_line(edit self, number: Int, keyword: Str, words: [Str]) fails Pr
       if not is_new { fail Problem.declared_twice("{keyword} {name}") }
     }
     "exports" => {
-      listed = @new_in_block(words)
+      listed = @new_in_block(:exports, words)
       @library(keyword).exports.extend(listed)
     }
     "sizes" => {
@@ -165,8 +185,8 @@ fn Parser.read_line(edit self, number: Int, keyword: Str, words: [Str]) fails Pr
     }
     "needs" => @uses(keyword).needs.append(words.map(library => Need { library, line: number }))
     "imports" => {
-      listed = @new_in_block(words)
-      @program(keyword).imports.extend(listed)
+      listed = @new_in_block(:imports, words)
+      @uses(keyword).imports.extend(listed)
     }
     else => fail Problem.unknown_keyword(keyword)
   }
@@ -177,40 +197,36 @@ fn Parser.library(edit self, keyword: Str) -> edit LibraryDraft fails Problem {
   @libraries.get(@block_name) else panic("a library is added when its block begins")
 }
 
-fn Parser.program(edit self, keyword: Str) -> edit Uses fails Problem {
-  if @block is not :program { fail Problem.outside_program(keyword) }
-  @programs.get(@block_name) else panic("a program is added when its block begins")
-}
-
 fn Parser.uses(edit self, keyword: Str) -> edit Uses fails Problem {
   match @block {
     :nothing_yet => fail Problem.outside_block(keyword)
     :library => @library(keyword).uses
-    :program => @program(keyword)
+    :program => @programs.get(@block_name) else panic("a program is added when its block begins")
   }
 }
 
-// Returns the names among these that the current block hasn't listed before.
-fn Parser.new_in_block(edit self, words: [Str]) -> List<Name> fails Problem {
+// Returns the names among these that the current block doesn't have in that list yet.
+fn Parser.new_in_block(edit self, listing: Listing, words: [Str]) -> List<Name> fails Problem {
   from words
   claim identical(self, Parser { ..old self, names: @names, last_listed: @last_listed })
-  claim if succeeds { is_name_list(@names, @listed_in_block() + result) }
+  claim if succeeds { is_name_list(@names, @listed_in_block(listing) + result) }
   claim if succeeds {
-    every name in result { @is_marked(name) }
+    every name in result { @is_marked(listing, name) }
   }
 
   var listed = List<Name>()
   for word in words {
     invariant is_name_list(@names, listed)
-    invariant every name in listed { @is_marked(name) }
+    invariant every name in listed { @is_marked(listing, name) }
 
     name = @names.intern(word) else fail Problem.too_many_names
     if name.id == @last_listed.size {
       check_printable(word)
-      @last_listed.push(-1)
+      @last_listed.push([-1, -1])
     }
 
-    if replace(edit @last_listed[name.id], @block_line) != @block_line { listed.push(name) }
+    last = replace(edit @last_listed[name.id][Int(listing)], @block_line)
+    if last != @block_line { listed.push(name) }
   }
 
   listed
@@ -228,7 +244,13 @@ fn Parser.finish(take self) -> Manifest fails BadLine {
   for name, draft in take @libraries {
     sizes = draft.sizes else Sizes.from_linker(draft.exports.size)
     needs = resolve(draft.uses.needs, positions)
-    libraries.push(Library { name, exports: draft.exports, sizes, needs })
+    libraries.push(Library {
+      name,
+      exports: draft.exports,
+      sizes,
+      needs,
+      imports: draft.uses.imports,
+    })
   }
 
   var programs = List<Program>()

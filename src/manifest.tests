@@ -18,12 +18,19 @@ test "every part of the format" {
       exports free
     library libui
       needs libc
+      imports free
     """)
 
   [libc, libui] = manifest.libraries else panic("there are two libraries")
   expect libc.name == "libc" and spellings(manifest, libc.exports) == "malloc free"
   expect libc.sizes == Sizes { order: 2, buckets: 7 }
-  expect libui == Library { name: "libui", exports: [], sizes: Sizes.from_linker(0), needs: [0] }
+  expect libui == Library {
+    name: "libui",
+    exports: [],
+    sizes: Sizes.from_linker(0),
+    needs: [0],
+    imports: [libc.exports[1]],
+  }
 
   [editor] = manifest.programs else panic("there's one program")
   expect editor.name == "editor" and editor.order == [1, 0]
@@ -53,6 +60,12 @@ test "a repeat counts once, where it's first listed" {
   expect spellings(manifest, manifest.programs[0].imports) == "y x"
 }
 
+test "a library may import what it exports, in any order of lines" {
+  manifest = parse("library a\nexports x\nimports x y\nexports x y z\nimports y z x")
+  expect spellings(manifest, manifest.libraries[0].exports) == "x y z"
+  expect spellings(manifest, manifest.libraries[0].imports) == "x y z"
+}
+
 // Each inner list is one line. A program is declared before each library, so that most `needs`
 // lines name a later one.
 data ModelPair { program: ModelUses, library: ModelUses, exports: List<Words> }
@@ -80,7 +93,7 @@ test "each block gets all of its own lines, and no others" (pairs: [ModelPair; 4
     text.add("program app{at}\n{lines_of("imports", pair.program.imports)}")
     text.add(needs_lines(pair.program.needs))
     text.add("library lib{at}\n{lines_of("exports", pair.exports)}")
-    text.add(needs_lines(pair.library.needs))
+    text.add(needs_lines(pair.library.needs) + lines_of("imports", pair.library.imports))
   }
 
   manifest = parse(text)
@@ -90,6 +103,7 @@ test "each block gets all of its own lines, and no others" (pairs: [ModelPair; 4
     expect library.name == "lib{at}" and program.name == "app{at}"
     expect spellings(manifest, library.exports) == first_mentions(pair.exports)
     expect spellings(manifest, program.imports) == first_mentions(pair.program.imports)
+    expect spellings(manifest, library.imports) == first_mentions(pair.library.imports)
     expect program.needs == first_needs(pair.program.needs)
     expect library.needs == first_needs(pair.library.needs)
   }
@@ -118,7 +132,9 @@ test complaint {
   "program a\nprogram a"            => "line 2: program a is declared twice"
   "exports a"                       => "line 1: exports belongs under a library"
   "library a\nprogram a\nsizes"     => "line 3: sizes belongs under a library"
-  "program a\nlibrary a\nimports b" => "line 3: imports belongs under a program"
+  "program a\nlibrary a\nimports b" => "none"
+  "library a\nimports b\u{0}"       => "line 2: a name has a control character"
+  "# No block yet.\nimports malloc" => "line 2: imports belongs under a library or a program"
   "needs a"                         => "line 1: needs belongs under a library or a program"
   "program a\nneeds b\nlibrary c"   => "line 2: there's no library named b"
 }
