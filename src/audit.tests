@@ -8,9 +8,10 @@ test "the findings match the model" (sample: Sample) {
   for at, program in world.programs {
     for lookup in world.lookups(program) {
       name = spelling(lookup.word)
-      if lookup.library is none { missing.push("{at} {name}") }
+      importer = lookup.importer else -1
+      if lookup.library is none { missing.push("{at} {importer} {name}") }
       if lookup.library is some(bound) and not lookup.hidden.is_empty() {
-        hidden.push("{at} {name} {bound} {lookup.hidden}")
+        hidden.push("{at} {importer} {name} {bound} {lookup.hidden}")
       }
 
       (lookups, comparisons) = costs.get(name) else (0, 0)
@@ -23,11 +24,11 @@ test "the findings match the model" (sample: Sample) {
   (names, libraries, programs) = (distribution.names, distribution.libraries, distribution.programs)
   Replay { sections, startups } = replay.run(libraries, distribution.sizes(), programs)
 
-  expect missing_names(distribution, startups)
-      .map(each => "{each.program} {names.spelling(each.name)}")
-    == missing
+  expect missing_names(distribution, startups).map(
+    each => "{each.program} {each.wanted.importer else -1} {names.spelling(each.wanted.name)}"
+  ) == missing
   expect hidden_definitions(distribution, sections, startups).map(each => {
-    "{each.program} {names.spelling(each.name)} {each.bound} {each.hidden}"
+    "{each.program} {each.wanted.importer else -1} {names.spelling(each.wanted.name)} {each.bound} {each.hidden}"
   }) == hidden
 
   expect slowest_names(distribution, startups).map(each => {

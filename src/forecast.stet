@@ -10,8 +10,8 @@ import parallel
 import sorted/numbers { sort_u32s }
 import ./filter { Filter, Order, max_order }
 import ./loader {
-  binding, is_among, library_cost, meeting_cost, reaching, search_cost, searched, searches_of,
-  section_bytes,
+  binding, is_among, library_cost, looked_up, meeting_cost, reaching, search_cost, searched,
+  searches_of, section_bytes,
 }
 import ./manifest { Library, Manifest, is_order }
 import ./names { Name, has_no_repeats }
@@ -115,17 +115,16 @@ fn traffic(
 
     invariant are_hits(exports, earlier, hits) and misses == not_exported(exports, earlier)
 
-    program = distribution.programs[visit.program]
-    lookups = startups[visit.program].lookups
-    for at, name in program.imports {
-      spec so_far = earlier + program.imports[..at].filter(
-        each => is_among(searched(libraries, program.order, each), library)
-      )
+    spec program = distribution.programs[visit.program]
+    for at, lookup in startups[visit.program].lookups {
+      spec so_far = earlier + looked_up(libraries, program)[..at]
+        .filter(each => is_among(searched(libraries, program.order, each), library))
 
       invariant are_hits(exports, so_far, hits) and misses == not_exported(exports, so_far)
 
+      name = lookup.wanted.name
       proof place_decides(libraries, program.order, visit.place, name)
-      match lookups[at].place {
+      match lookup.place {
         some(place) if place < visit.place => {}
         some(place) if place == visit.place => hits.get_or_insert(name.id, 0) += 1
         else => misses.push(name.hash)

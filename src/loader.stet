@@ -2,12 +2,27 @@
 part proofs/loader
 
 import ./filter { Order }
-import ./manifest { Library, Program, is_order }
+import ./manifest { Import, Library, Program, is_order }
 import ./names { Name }
 import ./sizes { BucketCount, Sizes }
 
 pub spec fn exports(libraries: [Library], library: Int, name: Name) -> Bool {
   0 <= library < libraries.size and libraries[library].exports.has(name)
+}
+
+// The lookups of one start, in the order that they're made.
+pub spec fn imports_of(libraries: [Library], program: Program) -> List<Import> {
+  program.imports.map(name => Import { importer: none, name })
+    + program.order.flat_map(library => imports_by(libraries, library))
+}
+
+pub spec fn imports_by(libraries: [Library], importer: Size) -> List<Import> {
+  library = libraries.get(importer) else return []
+  library.imports.map(name => Import { importer, name })
+}
+
+pub spec fn looked_up(libraries: [Library], program: Program) -> List<Name> {
+  imports_of(libraries, program).map(wanted => wanted.name)
 }
 
 // The place in `order` of the library that an import binds to.
@@ -88,16 +103,17 @@ pub spec fn lookup_cost(libraries: [Library], sizes: [Sizes], order: [Size], nam
 }
 
 pub spec fn start_cost(libraries: [Library], sizes: [Sizes], program: Program) -> Int {
-  program.imports.sum(name => lookup_cost(libraries, sizes, program.order, name))
+  looked_up(libraries, program).sum(name => lookup_cost(libraries, sizes, program.order, name))
 }
 
 pub spec fn total_cost(libraries: [Library], sizes: [Sizes], programs: [Program]) -> Int {
   programs.sum(program => start_cost(libraries, sizes, program))
 }
 
-// Those of a program's imports that are searched for in one library, whatever the sizes are.
+// Those of a start's names that are searched for in one library, whatever the sizes are.
 pub spec fn reaching(libraries: [Library], program: Program, library: Int) -> List<Name> {
-  program.imports.filter(name => is_among(searched(libraries, program.order, name), library))
+  looked_up(libraries, program)
+    .filter(name => is_among(searched(libraries, program.order, name), library))
 }
 
 pub spec fn is_among(order: [Size], library: Int) -> Bool {

@@ -4,6 +4,7 @@ import io
 import system
 import ./advice { advise }
 import ./audit
+import ./loader { imports_of }
 import ./manifest { Manifest }
 import ./replay
 import ./report
@@ -117,12 +118,12 @@ fn run_audit(distribution: Manifest, options: AuditOptions) -> u8 {
 }
 
 fn show_lookups(distribution: Manifest, name: Str) -> u8 {
-  // The report is made from a true trace of each of that program's imports, and is printed.
+  // The report is made from a true trace of each lookup of that program's start, and is printed.
   claim before report.lookups(_, shown, listed) {
     distribution.programs.has(shown)
       and shown.name == name
-      and listed.size == shown.imports.size
-      and every at, wanted in shown.imports {
+      and listed.size == imports_of(distribution.libraries, shown).size
+      and every at, wanted in imports_of(distribution.libraries, shown) {
         replay.is_trace(distribution.libraries, shown.order, wanted, listed[at])
       }
   }
@@ -135,7 +136,8 @@ fn show_lookups(distribution: Manifest, name: Str) -> u8 {
     else fail Refused { message: "there's no program named {name}" }
 
   sections = replay.build_sections(distribution.libraries, distribution.sizes())
-  traces = program.imports.map(wanted => replay.trace_lookup(sections, program.order, wanted))
+  traces = program.all_imports(distribution.libraries)
+    .map(wanted => replay.trace_lookup(sections, program.order, wanted))
   print(report.lookups(distribution, program, traces))
   0
 }

@@ -199,6 +199,76 @@ test "the least sizes go by the number of exports, or by today's sizes if those 
   })
 }
 
+test "the counts and the suggested sizes take in the libraries' lookups" with scenarios {
+  input = """
+    library libgui
+      needs libdraw
+      exports window
+      imports draw1 draw2 draw3 draw4 draw5 draw6 draw7 draw8 draw9 draw10 draw11 draw12
+    library libdraw
+      sizes words=1 buckets=1
+      exports draw1 draw2 draw3 draw4 draw5 draw6 draw7 draw8 draw9 draw10 draw11 draw12
+    library libidle
+      imports nowhere
+    program one
+      needs libgui
+      imports window
+    program two
+      needs libgui
+      imports window draw12
+    """
+  with_tool(() => {
+    stdout = """
+      3 libraries, 2 programs, 27 lookups, 259 comparisons
+
+      Slowest programs: 2
+        comparisons  filters  hashes  names  lookups  program
+                137       27      91     19       14  two
+                122       25      79     18       13  one
+
+      Slowest names: 10 of 13
+        comparisons  lookups  name
+                 45        3  draw12
+                 30        2  draw11
+                 26        2  draw10
+                 24        2  draw8
+                 24        2  draw9
+                 20        2  draw6
+                 20        2  draw7
+                 16        2  draw4
+                 16        2  draw5
+                 12        2  draw2
+
+      Missing names: none
+
+      Hidden definitions: none
+
+      Budget: 200 bytes
+                   bytes  comparisons
+        today        140          259
+        suggested    176          113
+
+      Suggested sizes: 2
+        saved  bytes  per byte  library  today              suggested
+            0     -4            libgui   words=1 buckets=2  words=1 buckets=1
+          146    +40      3.65  libdraw  words=1 buckets=1  words=1 buckets=11
+
+      """
+    expect run_command("audit - --budget 200", input: input) == CommandResult { stdout }
+  })
+}
+
+test "a library's import fails an audit as a program's does, if the library is loaded"
+    with scenarios {
+  start = "library a\nexports x y\nlibrary b\nexports y\nprogram p\nneeds a b c\nlibrary c\n"
+  with_tool(() => {
+    expect run_command("audit -", input: start + "imports x").exit_code == 0
+    expect run_command("audit -", input: start + "imports y").exit_code == 1
+    expect run_command("audit -", input: start + "imports z").exit_code == 1
+    expect run_command("audit -", input: start + "library idle\nimports y z").exit_code == 0
+  })
+}
+
 test "audit exits with 1 for a missing name or a hidden definition, and otherwise 0"
     with scenarios {
   libraries = "library a\nexports x y\nlibrary b\nexports y\nprogram p\nneeds a b\n"
@@ -334,6 +404,48 @@ test "lookups explains each of a program's imports" with scenarios {
   })
 }
 
+test "lookups follows the libraries' needs, and lists their imports too" with scenarios {
+  input = """
+    program app
+      needs a b
+      imports paint
+    library a
+      needs c a
+      exports draw
+      imports draw log
+    library b
+      needs d
+      exports log
+      imports paint
+    library c
+      needs e a
+      exports paint
+    library d
+      exports paint draw
+      imports draw gone
+    library e
+      needs b
+      imports log
+    """
+  with_tool(() => {
+    stdout = """
+      app: 7 lookups, 29 comparisons
+      Order: a, b, c, d, e
+
+        comparisons  filters  hashes  names  name   binds to   notes
+                  5        3       1      1  paint  c          hides d
+                  5        3       1      1  paint  c          imported by b; hides d
+                  5        5       0      0  gone   (missing)  imported by d
+                  4        2       1      1  log    b          imported by a
+                  4        2       1      1  log    b          imported by e
+                  3        1       1      1  draw   a          imported by a; hides d
+                  3        1       1      1  draw   a          imported by d; hides d
+
+      """
+    expect run_command("lookups - app", input: input) == CommandResult { stdout }
+  })
+}
+
 test "section shows a library's layout" with scenarios {
   with_tool(() => {
     expect run_command("section meadow libpollen.so.2") == CommandResult {
@@ -372,6 +484,8 @@ test "a mistake is explained, and exits with 2" with scenarios {
     expect run_command("section meadow a") == refusal("there's no library named a")
     expect run_command("section - a", input: "\nlibrary")
       == refusal("line 2: library takes exactly one name")
+    expect run_command("audit -", input: "# No block yet.\nimports malloc\nprogram app\n")
+      == refusal("line 2: imports belongs under a library or a program")
     expect run_command("section meadow").exit_code == 2
   })
 }
@@ -428,9 +542,10 @@ test "the printed findings and the exit code match the model" (sample: Sample) w
   for at, program in world.programs {
     for lookup in world.lookups(program) {
       name = spelling(lookup.word)
-      if lookup.library is none { missing.push("app{at}: {name}") }
+      who = lookup.importer.map(pick => "lib{pick} in app{at}") else "app{at}"
+      if lookup.library is none { missing.push("{who}: {name}") }
       if lookup.library is some(bound) and not lookup.hidden.is_empty() {
-        hidden.push("app{at}: {name} from lib{bound} hides {library_list(lookup.hidden)}")
+        hidden.push("{who}: {name} from lib{bound} hides {library_list(lookup.hidden)}")
         definitions += lookup.hidden.size
       }
     }
@@ -524,6 +639,7 @@ test "the printed lookups match the model" (sample: Sample) with scenarios {
   program = world.programs[1]
   rows = world.lookups(program).sorted_by(lookup => -lookup.comparisons()).map(lookup => {
     var notes = List<Text>()
+    if lookup.importer is some(pick) { notes.push("imported by lib{pick}") }
     if not lookup.hidden.is_empty() { notes.push("hides {library_list(lookup.hidden)}") }
     if not lookup.misled.is_empty() {
       notes.push("got past the filter of {library_list(lookup.misled)}")

@@ -1,5 +1,6 @@
 // Reads the text that lists a distribution's libraries and programs. README.md gives its format.
 import ./filter { Order, max_order }
+import ./loader { imports_of }
 import ./names { Name, Names, has_no_repeats }
 import ./order { load_order }
 import ./sizes { BucketCount, Sizes, max_buckets }
@@ -17,6 +18,21 @@ pub fn Library.least_sizes(self) -> Sizes { Sizes.least(@exports.size, @sizes) }
 
 // `order` has all the libraries that it loads: its own needs, and then those that they lead to.
 pub data Program { name: Text, needs: List<Size>, order: List<Size>, imports: List<Name> }
+
+// `importer` is the library that lists the name, or none if it's the program that's starting.
+pub data Import { importer: Size?, name: Name }
+
+// What a start looks up: the program's own imports, and then those of each library that it loads.
+pub fn Program.all_imports(self, libraries: [Library]) -> List<Import> {
+  claim result == imports_of(libraries, self)
+
+  var all = @imports.map(name => Import { importer: none, name })
+  for importer in @order {
+    all.append(libraries[importer].imports.map(name => Import { importer, name }))
+  }
+
+  all
+}
 
 pub type Manifest {
   pub readonly names: Names,

@@ -1,18 +1,18 @@
 // Replays the lookups that a loader makes as each program starts.
 import parallel
 import ./loader {
-  binding, cost_in, exporters, first_exporter_is_bound, lookup_cost, searched, section_bytes,
-  start_cost,
+  binding, cost_in, exporters, first_exporter_is_bound, imports_of, looked_up, lookup_cost,
+  searched, section_bytes, start_cost,
 }
-import ./manifest { Library, Program }
+import ./manifest { Import, Library, Program }
 import ./names { Name, has_no_repeats }
 import ./section { Cost, Section }
 import ./sizes { Sizes }
 
 // `place` is the position in the program's order of the library that the import binds to.
-pub data Lookup { place: Size?, comparisons: Int }
+pub data Lookup { wanted: Import, place: Size?, comparisons: Int }
 
-// One program's start, with a lookup for each of its imports.
+// One program's start, with a lookup for each of its own and its libraries' imports.
 pub data Startup { lookups: List<Lookup>, cost: Cost }
 
 // A section for each library, and a start for each program.
@@ -37,9 +37,12 @@ pub fn run(libraries: [Library], sizes: [Sizes], programs: [Program]) -> Replay 
   }
 
   sections = build_sections(libraries, sizes)
-  startups = parallel.map(programs, program => start(sections, program))
+  startups = parallel.map(
+    programs,
+    program => start(sections, program.order, program.all_imports(libraries)),
+  )
   prove every number, program in programs {
-    every at, name in program.imports {
+    every at, name in looked_up(libraries, program) {
       if are_sized(libraries, sizes, sections) {
         startups[number].lookups[at].comparisons
           == lookup_cost(libraries, sizes, program.order, name)
@@ -75,19 +78,19 @@ pub fn build_sections(libraries: [Library], sizes: [Sizes]) -> List<Section> {
   parallel.filled_by(libraries.size, at => Section.new(libraries[at].exports, sizes[at]))
 }
 
-fn start(sections: [Section], program: Program) -> Startup {
-  claim is_bound(sections, program, result.lookups)
+fn start(sections: [Section], order: [Size], imports: [Import]) -> Startup {
+  claim is_bound(sections, order, imports, result.lookups)
   claim result.cost.exact_total() == result.lookups.sum(lookup => lookup.comparisons)
   claim every at, lookup in result.lookups {
-    lookup.comparisons == cost_up_to(sections, program.order, program.imports[at], lookup.place)
+    lookup.comparisons == cost_up_to(sections, order, imports[at].name, lookup.place)
   }
 
   var lookups = List<Lookup>(), total = Cost {}
-  lookups.reserve(program.imports.size)
-  for name in program.imports {
+  lookups.reserve(imports.size)
+  for wanted in imports {
     var cost = Cost {}
-    place = bind(sections, program.order, name, edit cost)
-    lookups.push(Lookup { place, comparisons: cost.total() })
+    place = bind(sections, order, wanted.name, edit cost)
+    lookups.push(Lookup { wanted, place, comparisons: cost.total() })
     total.add(cost)
   }
 
@@ -126,20 +129,21 @@ pub fn hidden_by(sections: [Section], order: [Size], name: Name, place: Size) ->
 }
 
 // One lookup in full. `misled` has the libraries whose filters passed a name that they don't have.
-pub data Trace { name: Name, cost: Cost, bound: Size?, hidden: List<Size>, misled: List<Size> }
+pub data Trace { wanted: Import, cost: Cost, bound: Size?, hidden: List<Size>, misled: List<Size> }
 
-pub fn trace_lookup(sections: [Section], order: [Size], name: Name) -> Trace {
+pub fn trace_lookup(sections: [Section], order: [Size], wanted: Import) -> Trace {
   claim every libraries: List<Library> {
-    if are_built(libraries, sections) { is_trace(libraries, order, name, result) }
+    if are_built(libraries, sections) { is_trace(libraries, order, wanted, result) }
   } by {
-    first_exporter_is_bound(libraries, order, name)
+    first_exporter_is_bound(libraries, order, wanted.name)
   }
 
+  name = wanted.name
   var cost = Cost {}
   place = bind(sections, order, name, edit cost)
   passed_over = order[..place else order.size]
   Trace {
-    name,
+    wanted,
     cost,
     bound: place.map(at => order[at]),
     hidden: if place is some(at) { hidden_by(sections, order, name, at) } else { [] },
@@ -150,8 +154,10 @@ pub fn trace_lookup(sections: [Section], order: [Size], name: Name) -> Trace {
 pub spec fn are_bound(libraries: [Library], programs: [Program], startups: [Startup]) -> Bool {
   startups.size == programs.size and every number, program in programs {
     lookups = startups[number].lookups
-    lookups.size == program.imports.size and every at, name in program.imports {
-      lookups[at].place == binding(libraries, program.order, name)
+    imports = imports_of(libraries, program)
+    lookups.size == imports.size and every at, wanted in imports {
+      lookups[at].wanted == wanted
+        and lookups[at].place == binding(libraries, program.order, wanted.name)
     }
   }
 }
@@ -177,16 +183,16 @@ pub spec fn is_counted(
   startup: Startup,
 ) -> Bool {
   startup.cost.exact_total() == start_cost(libraries, sizes, program)
-    and startup.lookups.size == program.imports.size
-    and every at, name in program.imports {
+    and startup.lookups.size == looked_up(libraries, program).size
+    and every at, name in looked_up(libraries, program) {
       startup.lookups[at].comparisons == lookup_cost(libraries, sizes, program.order, name)
     }
 }
 
 // It binds to the first library that exports the name, and hides all the others that do.
-pub spec fn is_trace(libraries: [Library], order: [Size], name: Name, trace: Trace) -> Bool {
-  all = exporters(libraries, order, name)
-  trace.name == name and trace.bound == all.first() and trace.hidden == all[min(1, all.size)..]
+pub spec fn is_trace(libraries: [Library], order: [Size], wanted: Import, trace: Trace) -> Bool {
+  all = exporters(libraries, order, wanted.name)
+  trace.wanted == wanted and trace.bound == all.first() and trace.hidden == all[min(1, all.size)..]
 }
 
 spec fn has(sections: [Section], library: Int, name: Name) -> Bool {
@@ -226,8 +232,8 @@ spec fn is_first(sections: [Section], order: [Size], name: Name, place: Size?) -
     and every earlier in 0..end { not has(sections, order[earlier], name) }
 }
 
-spec fn is_bound(sections: [Section], program: Program, lookups: [Lookup]) -> Bool {
-  lookups.size == program.imports.size and every at, name in program.imports {
-    is_first(sections, program.order, name, lookups[at].place)
+spec fn is_bound(sections: [Section], order: [Size], imports: [Import], lookups: [Lookup]) -> Bool {
+  lookups.size == imports.size and every at, wanted in imports {
+    lookups[at].wanted == wanted and is_first(sections, order, wanted.name, lookups[at].place)
   }
 }

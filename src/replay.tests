@@ -22,7 +22,7 @@ test "bindings, hidden definitions and comparisons match the model" (sample: Sam
         == expected[i].library.map(pick => Int(pick))
       expect lookup.comparisons == expected[i].comparisons()
       if lookup.place is some(place) {
-        hidden = hidden_by(sections, program.order, program.imports[i], place)
+        hidden = hidden_by(sections, program.order, lookup.wanted.name, place)
         expect hidden.map(library => Int(library)) == expected[i].hidden.map(pick => Int(pick))
       }
     }
@@ -35,11 +35,12 @@ test "a trace matches the model in every part" (sample: Sample) {
   distribution = manifest.parse(text)
   sections = build_sections(distribution.libraries, distribution.sizes())
   for at, program in distribution.programs {
+    imports = program.all_imports(distribution.libraries)
     for i, model in world.lookups(world.programs[at]) {
-      traced = trace_lookup(sections, program.order, program.imports[i])
-      expect distribution.names.spelling(traced.name) == spelling(model.word)
+      traced = trace_lookup(sections, program.order, imports[i])
+      expect distribution.names.spelling(traced.wanted.name) == spelling(model.word)
       expect traced == Trace {
-        name: program.imports[i],
+        wanted: Import { importer: model.importer.map(pick => Size(pick)), name: imports[i].name },
         cost: Cost { filters: model.filters, hashes: model.hashes, names: model.names },
         bound: model.library.map(pick => Size(pick)),
         hidden: model.hidden.map(pick => Size(pick)),
@@ -62,7 +63,9 @@ test "a name with the same hash in an earlier library isn't picked up" {
 
   libraries = distribution.libraries
   sections = build_sections(libraries, distribution.sizes())
-  startup = start(sections, distribution.programs[0])
-  expect startup.lookups == [Lookup { place: 1, comparisons: 6 }]
+  program = distribution.programs[0]
+  startup = start(sections, program.order, program.all_imports(libraries))
+  wanted = Import { importer: none, name: program.imports[0] }
+  expect startup.lookups == [Lookup { wanted, place: 1, comparisons: 6 }]
   expect startup.cost == Cost { filters: 2, hashes: 2, names: 2 }
 }

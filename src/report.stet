@@ -3,7 +3,7 @@ import unicode { Align }
 import ./advice { Advice }
 import ./audit { Hidden, Missing, NameCost }
 import ./filter { shift_for }
-import ./manifest { Library, Manifest, Program }
+import ./manifest { Import, Library, Manifest, Program }
 import ./names { Names }
 import ./plan { total_bytes, total_comparisons }
 import ./replay { Startup, Trace }
@@ -71,9 +71,7 @@ pub fn slow_names(names: Names, ranked: [NameCost], top: Size) -> Text {
 pub fn missing_names(distribution: Manifest, missing: [Missing]) -> Text {
   var text = heading("Missing names", missing.size, missing.size)
   for each in missing {
-    text.add(
-      "  {distribution.programs[each.program].name}: {distribution.names.spelling(each.name)}\n"
-    )
+    text.add("  {import_in(distribution, each.program, each.wanted)}\n")
   }
 
   text
@@ -83,15 +81,19 @@ pub fn hidden_definitions(distribution: Manifest, findings: [Hidden]) -> Text {
   count = findings.sum(each => each.hidden.size)
   var text = heading("Hidden definitions", count, count)
   for each in findings {
-    text.add(
-      "  {distribution.programs[each.program].name}: {distribution.names.spelling(each.name)} "
-    )
+    text.add("  {import_in(distribution, each.program, each.wanted)} ")
     text.add(
       "from {distribution.libraries[each.bound].name} hides {library_names(distribution, each.hidden)}\n"
     )
   }
 
   text
+}
+
+// How a finding begins: whose import it is, and its name.
+fn import_in(distribution: Manifest, program: Size, wanted: Import) -> Text {
+  importer = wanted.importer.map(library => "{distribution.libraries[library].name} in ") else ""
+  "{importer}{distribution.programs[program].name}: {distribution.names.spelling(wanted.name)}"
 }
 
 pub fn suggestions(distribution: Manifest, advice: Advice) -> Text {
@@ -126,6 +128,10 @@ pub fn lookups(distribution: Manifest, program: Program, traces: [Trace]) -> Tex
   var table = Table.new(cost_headings + ["name", "binds to", "notes"], List.filled(4, Align.right))
   for lookup in traces.sorted_by(each => -each.cost.total()) {
     var notes = List<Text>()
+    if lookup.wanted.importer is some(library) {
+      notes.push("imported by {distribution.libraries[library].name}")
+    }
+
     if not lookup.hidden.is_empty() {
       notes.push("hides {library_names(distribution, lookup.hidden)}")
     }
@@ -141,7 +147,8 @@ pub fn lookups(distribution: Manifest, program: Program, traces: [Trace]) -> Tex
     }
 
     table.add(
-      cost_cells(lookup.cost) + [distribution.names.spelling(lookup.name), bound, notes.join("; ")]
+      cost_cells(lookup.cost)
+        + [distribution.names.spelling(lookup.wanted.name), bound, notes.join("; ")]
     )
   }
 

@@ -16,7 +16,7 @@ pub type Picks = List<Pick> where it.size <= 5
 pub type Extra = Int where -8 <= it <= 300
 
 pub data ModelSizes { order: Int where 0 <= it <= 4, buckets: Int where 1 <= it <= 48 }
-pub data ModelLibrary { exports: Words, sizes: ModelSizes, needs: Picks }
+pub data ModelLibrary { exports: Words, sizes: ModelSizes, needs: Picks, imports: Words }
 pub data ModelProgram { needs: Picks, imports: Words }
 pub data World { libraries: [ModelLibrary; 4], programs: [ModelProgram; 3] }
 
@@ -33,6 +33,7 @@ fn Sample.busy(self) -> World {
   for edit library in world.libraries {
     library.exports = List<Word>.filled_by(8, _ => Word(rng.below(12)))
     library.needs = List<Pick>.filled_by(rng.below(3), _ => Pick(rng.below(4)))
+    library.imports = List<Word>.filled_by(rng.below(6), _ => Word(rng.below(12)))
   }
 
   for edit program in world.programs {
@@ -44,9 +45,10 @@ fn Sample.busy(self) -> World {
 }
 
 // `library` is where the import binds, and `hidden` has the later libraries that export it too.
-// `misled` has the earlier ones whose filters let it through.
+// `misled` has the earlier ones whose filters let it through. A program's own has no `importer`.
 pub data ModelLookup {
   word: Word,
+  importer: Pick?,
   library: Pick? = none,
   hidden: List<Pick> = [],
   misled: List<Pick> = [],
@@ -63,6 +65,7 @@ pub fn World.manifest(self) -> Text {
     text.add("library lib{at}\nexports {library.exports.map(word => spelling(word)).join(" ")}\n")
     text.add("sizes words={1 << library.sizes.order} buckets={library.sizes.buckets}\n")
     text.add("needs {library.needs.map(pick => "lib{pick}").join(" ")}\n")
+    text.add("imports {library.imports.map(word => spelling(word)).join(" ")}\n")
   }
 
   for at, program in @programs {
@@ -84,9 +87,15 @@ pub fn World.order(self, program: ModelProgram) -> List<Pick> {
 }
 
 pub fn World.lookups(self, program: ModelProgram) -> List<ModelLookup> {
-  Set.of(program.imports).keys().map(word => {
-    var lookup = ModelLookup { word }
-    for pick in @order(program) {
+  order = @order(program)
+  @look_up(program.imports, none, order)
+    + order.flat_map(pick => @look_up(@libraries[pick].imports, pick, order))
+}
+
+fn World.look_up(self, imports: [Word], importer: Pick?, order: [Pick]) -> List<ModelLookup> {
+  Set.of(imports).keys().map(word => {
+    var lookup = ModelLookup { word, importer }
+    for pick in order {
       library = @libraries[pick]
       if lookup.library is none { library.count_search(edit lookup) }
       if library.exports.has(word) {

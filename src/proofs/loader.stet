@@ -44,7 +44,7 @@ proof fn start_by_library(libraries: [Library], sizes: [Sizes], program: Program
     .sum(library => share_of_start(libraries, sizes, program, library))
 
   all = range_list(0, libraries.size)
-  prove every name in program.imports {
+  prove every name in looked_up(libraries, program) {
     lookup_cost(libraries, sizes, program.order, name) == all.sum(
       library => cost_if_among(
         libraries,
@@ -59,7 +59,7 @@ proof fn start_by_library(libraries: [Library], sizes: [Sizes], program: Program
   }
 
   sum_by_rows_or_columns(
-    program.imports,
+    looked_up(libraries, program),
     all,
     (name, library) => cost_if_among(
       libraries,
