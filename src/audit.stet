@@ -1,14 +1,14 @@
 // Finds the imports that go wrong, and the names that cost the most to look up.
 import parallel
+import ./findings { Findings, Line, reports }
 import ./loader { exporters, first_exporter_is_bound, imports_of }
 import ./manifest { Import, Manifest }
 import ./names { Name }
 import ./replay { Startup, are_bound, are_built, hidden_by }
 import ./section { Section }
 
-// Programs and libraries are given by their positions in the manifest.
-pub data Missing { program: Size, wanted: Import }
-pub data Hidden { program: Size, wanted: Import, bound: Size, hidden: List<Size> }
+// Libraries are given by their positions in the manifest.
+pub data Hidden { wanted: Import, bound: Size, hidden: List<Size> }
 
 // All the lookups of one name, by every program.
 pub data NameCost { name: Name, lookups: Int, comparisons: Int }
@@ -25,31 +25,22 @@ spec fn imports(distribution: Manifest, program: Int) -> List<Import> {
   imports_of(distribution.libraries, listed)
 }
 
-// An import is listed just if no library in its program's order exports it.
-pub spec fn lists_missing(distribution: Manifest, findings: [Missing]) -> Bool {
-  (every found in findings {
-    imports(distribution, found.program).has(found.wanted)
-      and candidates(distribution, found.program, found.wanted.name).is_empty()
-  })
-    and every program, _ in distribution.programs {
-      every wanted in imports(distribution, program) {
-        if candidates(distribution, program, wanted.name).is_empty() {
-          findings.has(Missing { program, wanted })
-        }
-      }
+// An import is listed for a program just if no library in that program's order exports it.
+pub spec fn lists_missing(distribution: Manifest, lines: [Line<Import>]) -> Bool {
+  every program: Size {
+    every wanted: Import {
+      reports(lines, program, wanted) == is_missing(distribution, program, wanted)
     }
+  }
 }
 
 // An import is listed just if several do, and then with the first of them and all of the rest.
-pub spec fn lists_hidden(distribution: Manifest, findings: [Hidden]) -> Bool {
-  (every found in findings { is_hidden(distribution, found) })
-    and every program, _ in distribution.programs {
-      every wanted in imports(distribution, program) {
-        if candidates(distribution, program, wanted.name).size > 1 {
-          mentions(findings, program, wanted)
-        }
-      }
+pub spec fn lists_hidden(distribution: Manifest, lines: [Line<Hidden>]) -> Bool {
+  every program: Size {
+    every found: Hidden {
+      reports(lines, program, found) == is_hidden(distribution, program, found)
     }
+  }
 }
 
 // There's a program to check, and each import has exactly one library to come from.
@@ -61,35 +52,36 @@ pub spec fn is_clean(distribution: Manifest) -> Bool {
   }
 }
 
-spec fn is_hidden(distribution: Manifest, found: Hidden) -> Bool {
-  imports(distribution, found.program).has(found.wanted)
+spec fn is_missing(distribution: Manifest, program: Int, wanted: Import) -> Bool {
+  imports(distribution, program).has(wanted)
+    and candidates(distribution, program, wanted.name).is_empty()
+}
+
+spec fn is_hidden(distribution: Manifest, program: Int, found: Hidden) -> Bool {
+  imports(distribution, program).has(found.wanted)
     and not found.hidden.is_empty()
-    and [found.bound] + found.hidden == candidates(distribution, found.program, found.wanted.name)
+    and [found.bound] + found.hidden == candidates(distribution, program, found.wanted.name)
 }
 
-spec fn mentions(findings: [Hidden], program: Int, wanted: Import) -> Bool {
-  any found in findings { found.program == program and found.wanted == wanted }
-}
-
-pub fn missing_names(distribution: Manifest, startups: [Startup]) -> List<Missing> {
+pub fn missing_names(distribution: Manifest, startups: [Startup]) -> List<Line<Import>> {
   proved require are_bound(distribution.libraries, distribution.programs, startups)
   claim lists_missing(distribution, result)
 
-  var missing = List<Missing>()
+  var missing = Findings<Import>()
   for program, startup in startups {
     for lookup in startup.lookups {
-      if lookup.place is none { missing.push(Missing { program, wanted: lookup.wanted }) }
+      if lookup.place is none { missing.add(program, lookup.wanted.importer, lookup.wanted) }
     }
   }
 
-  missing
+  missing.lines
 }
 
 pub fn hidden_definitions(
   distribution: Manifest,
   sections: [Section],
   startups: [Startup],
-) -> List<Hidden> {
+) -> List<Line<Hidden>> {
   proved require are_built(distribution.libraries, sections)
   proved require are_bound(distribution.libraries, distribution.programs, startups)
   claim lists_hidden(distribution, result)
@@ -98,9 +90,12 @@ pub fn hidden_definitions(
     hidden_from(distribution, sections, startups, program)
   })
 
-  var all = List<Hidden>()
-  for found in take by_program { all.append(found) }
-  all
+  var all = Findings<Hidden>()
+  for program, found in take by_program {
+    for each in take found { all.add(program, each.wanted.importer, each) }
+  }
+
+  all.lines
 }
 
 fn hidden_from(
@@ -112,10 +107,7 @@ fn hidden_from(
   require program < distribution.programs.size
   proved require are_built(distribution.libraries, sections)
   proved require are_bound(distribution.libraries, distribution.programs, startups)
-  claim every found in result { is_hidden(distribution, found) }
-  claim every wanted in imports(distribution, program) {
-    if candidates(distribution, program, wanted.name).size > 1 { mentions(result, program, wanted) }
-  }
+  claim every found: Hidden { result.has(found) == is_hidden(distribution, program, found) }
 
   order = distribution.programs[program].order
   var found = List<Hidden>()
@@ -124,9 +116,7 @@ fn hidden_from(
     proof first_exporter_is_bound(distribution.libraries, order, wanted.name)
     place = lookup.place else continue
     hidden = hidden_by(sections, order, wanted.name, place)
-    if not hidden.is_empty() {
-      found.push(Hidden { program, wanted, bound: order[place], hidden })
-    }
+    if not hidden.is_empty() { found.push(Hidden { wanted, bound: order[place], hidden }) }
   }
 
   found

@@ -1,19 +1,24 @@
 import ./manifest
 import ./replay { Replay }
-import ./worlds { Sample, spelling }
+import ./worlds { ModelFinding, Sample, spelling }
+
+fn model_line(found: ModelFinding) -> Text {
+  "{found.programs} {found.lookup.importer else -1} {spelling(found.lookup.word)}"
+}
+
+fn real_line<T>(distribution: Manifest, line: Line<T>, wanted: Import) -> Text {
+  "{[line.program] + line.others} {wanted.importer else -1} {distribution.names.spelling(wanted.name)}"
+}
 
 test "the findings match the model" (sample: Sample) {
   world = sample.each_world()
-  var missing = List<Text>(), hidden = List<Text>(), costs = Map<Text, (Int, Int)>()
-  for at, program in world.programs {
+  missing = world.missing().map(found => model_line(found))
+  hidden = world.hidden()
+    .map(found => "{model_line(found)} {found.lookup.library else -1} {found.lookup.hidden}")
+  var costs = Map<Text, (Int, Int)>()
+  for program in world.programs {
     for lookup in world.lookups(program) {
       name = spelling(lookup.word)
-      importer = lookup.importer else -1
-      if lookup.library is none { missing.push("{at} {importer} {name}") }
-      if lookup.library is some(bound) and not lookup.hidden.is_empty() {
-        hidden.push("{at} {importer} {name} {bound} {lookup.hidden}")
-      }
-
       (lookups, comparisons) = costs.get(name) else (0, 0)
       costs[name] = (lookups + 1, comparisons + lookup.comparisons())
     }
@@ -24,11 +29,11 @@ test "the findings match the model" (sample: Sample) {
   (names, libraries, programs) = (distribution.names, distribution.libraries, distribution.programs)
   Replay { sections, startups } = replay.run(libraries, distribution.sizes(), programs)
 
-  expect missing_names(distribution, startups).map(
-    each => "{each.program} {each.wanted.importer else -1} {names.spelling(each.wanted.name)}"
-  ) == missing
-  expect hidden_definitions(distribution, sections, startups).map(each => {
-    "{each.program} {each.wanted.importer else -1} {names.spelling(each.wanted.name)} {each.bound} {each.hidden}"
+  expect missing_names(distribution, startups)
+      .map(line => real_line(distribution, line, line.finding))
+    == missing
+  expect hidden_definitions(distribution, sections, startups).map(line => {
+    "{real_line(distribution, line, line.finding.wanted)} {line.finding.bound} {line.finding.hidden}"
   }) == hidden
 
   expect slowest_names(distribution, startups).map(each => {

@@ -1,6 +1,6 @@
 // These tests run the real main on a simulated machine.
 import server/scenarios { CommandResult, run_command, start_command }
-import ./worlds { Extra, ModelSizes, Pick, Sample, spelling }
+import ./worlds { Extra, ModelFinding, ModelSizes, Pick, Sample, spelling }
 
 const meadow: [u8] = embed "../examples/meadow.txt"
 
@@ -255,6 +255,110 @@ test "the counts and the suggested sizes take in the libraries' lookups" with sc
 
       """
     expect run_command("audit - --budget 200", input: input) == CommandResult { stdout }
+  })
+}
+
+// What libz's imports bind to depends on the program that loads it.
+const profiled = """
+  library libc
+    exports malloc free memcpy
+  library libprof
+    needs libc
+    exports malloc
+    imports memcpy
+  library libtab
+    exports crc_table
+  library libz
+    needs libc
+    exports inflate
+    imports malloc memcpy crc_table
+  library libidle
+    needs libz
+    imports nowhere
+  program viewer
+    needs libz
+    imports inflate malloc
+  program trace
+    needs libprof libz libtab
+    imports malloc
+  program zip
+    needs libz
+    imports inflate zip_open
+  program bench
+    needs libz libprof
+    imports malloc
+  program late
+    needs libc libz libprof libtab
+  program unzip
+    needs libz
+    imports zip_open
+  """
+
+test "one line stands for all the programs in which a library's import has the same outcome"
+    with scenarios {
+  with_tool(() => {
+    stdout = """
+      5 libraries, 6 programs, 28 lookups, 103 comparisons
+
+      Slowest programs: 6
+        comparisons  filters  hashes  names  lookups  program
+                 23       13       5      5        5  trace
+                 21       13       4      4        5  bench
+                 17        9       4      4        5  viewer
+                 15        9       3      3        5  zip
+                 15        7       4      4        4  late
+                 12        8       2      2        4  unzip
+
+      Slowest names: 5
+        comparisons  lookups  name
+                 40        9  memcpy
+                 33        9  malloc
+                 20        6  crc_table
+                  6        2  inflate
+                  4        2  zip_open
+
+      Missing names: 3
+        libz in viewer and 3 more: crc_table
+        zip: zip_open
+        unzip: zip_open
+
+      Hidden definitions: 4
+        trace: malloc from libprof hides libc
+        libz in trace and 1 more: malloc from libprof hides libc
+        bench: malloc from libprof hides libc
+        libz in late: malloc from libc hides libprof
+
+      Budget: 184 bytes
+                   bytes  comparisons
+        today        184          103
+        suggested    168          103
+
+      Suggested sizes: 4
+        saved  bytes  per byte  library  today              suggested
+            0     -4            libc     words=1 buckets=3  words=1 buckets=2
+            0     -4            libprof  words=1 buckets=2  words=1 buckets=1
+            0     -4            libtab   words=1 buckets=2  words=1 buckets=1
+            0     -4            libz     words=1 buckets=2  words=1 buckets=1
+
+      """
+    expect run_command("audit -", input: profiled) == CommandResult { exit_code: 1, stdout }
+  })
+}
+
+test "findings aren't merged if they differ in the importer, or in what's hidden or its order"
+    with scenarios {
+  input = "library a\nexports x\nlibrary b\nexports x\nlibrary c\nexports x\n"
+    + "library one\nimports x\nlibrary two\nimports x\n"
+    + "program p\nneeds one a b c\nprogram q\nneeds one a c b\nprogram r\nneeds one a b\n"
+    + "program s\nneeds two a b c one\n"
+  with_tool(() => {
+    expect paragraph(run_command("audit -", input: input).stdout, "Hidden") == [
+      "Hidden definitions: 7",
+      "one in p and 1 more: x from a hides b, c",
+      "one in q: x from a hides c, b",
+      "one in r: x from a hides b",
+      "two in s: x from a hides b, c",
+    ]
   })
 }
 
@@ -536,21 +640,21 @@ fn count_or_none(count: Int) -> Text {
 
 fn library_list(picks: [Pick]) -> Text { picks.map(pick => "lib{pick}").join(", ") }
 
+fn finding_text(found: ModelFinding) -> Text {
+  library = found.lookup.importer.map(pick => "lib{pick} in ") else ""
+  more = if found.programs.size > 1 { " and {found.programs.size - 1} more" } else { "" }
+  "{library}app{found.programs[0]}{more}: {spelling(found.lookup.word)}"
+}
+
 test "the printed findings and the exit code match the model" (sample: Sample) with scenarios {
   world = sample.each_world()
-  var missing = List<Text>(), hidden = List<Text>(), definitions = 0
-  for at, program in world.programs {
-    for lookup in world.lookups(program) {
-      name = spelling(lookup.word)
-      who = lookup.importer.map(pick => "lib{pick} in app{at}") else "app{at}"
-      if lookup.library is none { missing.push("{who}: {name}") }
-      if lookup.library is some(bound) and not lookup.hidden.is_empty() {
-        hidden.push("{who}: {name} from lib{bound} hides {library_list(lookup.hidden)}")
-        definitions += lookup.hidden.size
-      }
-    }
-  }
+  missing = world.missing().map(found => finding_text(found))
+  hidden = world.hidden().map(found => {
+    bound = found.lookup.library else panic("a name that hides another is bound")
+    "{finding_text(found)} from lib{bound} hides {library_list(found.lookup.hidden)}"
+  })
 
+  definitions = world.hidden().sum(found => found.lookup.hidden.size)
   with_tool(() => {
     // --top mustn't cut the findings short.
     audited = run_command("audit - --top 1", input: world.manifest())

@@ -1,8 +1,9 @@
 // The text that the commands print.
 import unicode { Align }
 import ./advice { Advice }
-import ./audit { Hidden, Missing, NameCost }
+import ./audit { Hidden, NameCost }
 import ./filter { shift_for }
+import ./findings { Line }
 import ./manifest { Import, Library, Manifest, Program }
 import ./names { Names }
 import ./plan { total_bytes, total_comparisons }
@@ -68,20 +69,25 @@ pub fn slow_names(names: Names, ranked: [NameCost], top: Size) -> Text {
   heading("Slowest names", ranked.size, top) + table.text()
 }
 
-pub fn missing_names(distribution: Manifest, missing: [Missing]) -> Text {
+pub fn missing_names(distribution: Manifest, missing: [Line<Import>]) -> Text {
   var text = heading("Missing names", missing.size, missing.size)
-  for each in missing {
-    text.add("  {import_in(distribution, each.program, each.wanted)}\n")
+  for line in missing {
+    text.add(
+      "  {whose(distribution, line, line.finding)}: {distribution.names.spelling(line.finding.name)}\n"
+    )
   }
 
   text
 }
 
-pub fn hidden_definitions(distribution: Manifest, findings: [Hidden]) -> Text {
-  count = findings.sum(each => each.hidden.size)
+pub fn hidden_definitions(distribution: Manifest, lines: [Line<Hidden>]) -> Text {
+  count = lines.sum(line => line.finding.hidden.size)
   var text = heading("Hidden definitions", count, count)
-  for each in findings {
-    text.add("  {import_in(distribution, each.program, each.wanted)} ")
+  for line in lines {
+    each = line.finding
+    text.add(
+      "  {whose(distribution, line, each.wanted)}: {distribution.names.spelling(each.wanted.name)} "
+    )
     text.add(
       "from {distribution.libraries[each.bound].name} hides {library_names(distribution, each.hidden)}\n"
     )
@@ -90,10 +96,12 @@ pub fn hidden_definitions(distribution: Manifest, findings: [Hidden]) -> Text {
   text
 }
 
-// How a finding begins: whose import it is, and its name.
-fn import_in(distribution: Manifest, program: Size, wanted: Import) -> Text {
-  importer = wanted.importer.map(library => "{distribution.libraries[library].name} in ") else ""
-  "{importer}{distribution.programs[program].name}: {distribution.names.spelling(wanted.name)}"
+// Whose import a line is about, as in "viewer" or "libz in viewer and 2 more".
+fn whose<T>(distribution: Manifest, line: Line<T>, wanted: Import) -> Text {
+  program = distribution.programs[line.program].name
+  library = wanted.importer else return program
+  more = if line.others.is_empty() { "" } else { " and {line.others.size.with_commas()} more" }
+  "{distribution.libraries[library].name} in {program}{more}"
 }
 
 pub fn suggestions(distribution: Manifest, advice: Advice) -> Text {

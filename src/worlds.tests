@@ -109,6 +109,41 @@ fn World.look_up(self, imports: [Word], importer: Pick?, order: [Pick]) -> List<
   })
 }
 
+// A line of an audit's findings: the first lookup with some outcome, and the programs that have it.
+pub data ModelFinding { lookup: ModelLookup, programs: List<Int> }
+
+pub fn World.missing(self) -> List<ModelFinding> {
+  @outcomes().filter(each => each.lookup.library is none)
+}
+
+pub fn World.hidden(self) -> List<ModelFinding> {
+  @outcomes().filter(each => not each.lookup.hidden.is_empty())
+}
+
+fn World.outcomes(self) -> List<ModelFinding> {
+  made = @programs.map(program => @lookups(program))
+  var outcomes = List<ModelFinding>()
+  for at, lookups in made {
+    for lookup in lookups {
+      programs = List.filled_by(made.size, other => other).filter(other => {
+        (other == at or lookup.importer is not none)
+          and made[other].any(each => each.ends_as(lookup))
+      })
+
+      if programs[0] == at { outcomes.push(ModelFinding { lookup, programs }) }
+    }
+  }
+
+  outcomes
+}
+
+fn ModelLookup.ends_as(self, other: ModelLookup) -> Bool {
+  @word == other.word
+    and @importer == other.importer
+    and @library == other.library
+    and @hidden == other.hidden
+}
+
 // A section has a 16-byte header, 8 bytes for each word, and 4 for each bucket and each export.
 pub fn World.bytes(self) -> Int {
   @libraries.sum(library => {
