@@ -4,6 +4,7 @@ import io
 import system
 import ./advice { advise }
 import ./audit
+import ./bindings { Bindings }
 import ./loader { imports_of }
 import ./manifest { Manifest }
 import ./replay
@@ -16,6 +17,7 @@ type Command =
   // report slow, missing and hidden names, and suggest sizes
   | audit(manifest: cli.FileOrDash, AuditOptions)
   | lookups(manifest: cli.FileOrDash, program: Text)  // list one program's lookups, slowest first
+  | bindings(manifest: cli.FileOrDash, library: Text)  // show what one library's imports bind to
   | section(manifest: cli.FileOrDash, library: Text, SectionOptions)  // show one library's layout
 
 data AuditOptions {
@@ -51,6 +53,7 @@ fn run(command: Command) -> u8 {
   match command {
     :audit(file, options) => with_manifest(file, it => run_audit(it, options))
     :lookups(file, program) => with_manifest(file, it => show_lookups(it, program))
+    :bindings(file, library) => with_manifest(file, it => show_bindings(it, library))
     :section(file, library, options) =>
       with_manifest(file, it => show_section(it, library, options))
   }
@@ -142,10 +145,24 @@ fn show_lookups(distribution: Manifest, name: Str) -> u8 {
   0
 }
 
-fn show_section(distribution: Manifest, name: Str, options: SectionOptions) -> u8 {
-  library = distribution.libraries.first_where(each => each.name == name)
-    else fail Refused { message: "there's no library named {name}" }
+fn show_bindings(distribution: Manifest, name: Str) -> u8 {
+  // The report is made from that library's true bindings, and is printed.
+  claim before report.bindings(_, shown, listed) {
+    listed.are_of(distribution, shown) and distribution.libraries[shown].name == name
+  }
 
+  claim if succeeds {
+    result == 0 and any report.bindings(_, _, _) returned text { was_printed(text) }
+  }
+
+  library = find_library(distribution, name)
+  sections = replay.build_sections(distribution.libraries, distribution.sizes())
+  print(report.bindings(distribution, library, Bindings(distribution, sections, library)))
+  0
+}
+
+fn show_section(distribution: Manifest, name: Str, options: SectionOptions) -> u8 {
+  library = distribution.libraries[find_library(distribution, name)]
   built = Section.new(library.exports, library.sizes)
   if options.raw {
     print(built.encode())
@@ -154,6 +171,11 @@ fn show_section(distribution: Manifest, name: Str, options: SectionOptions) -> u
   }
 
   0
+}
+
+fn find_library(distribution: Manifest, name: Str) -> Size {
+  distribution.libraries.find_where(each => each.name == name)
+    else fail Refused { message: "there's no library named {name}" }
 }
 
 fn print(output: [u8]) { io.with_stdout(add => add(output)) }

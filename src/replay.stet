@@ -112,6 +112,18 @@ fn bind(sections: [Section], order: [Size], name: Name, edit cost: Cost) -> Size
   none
 }
 
+// Returns the library that a name binds to, for a caller that doesn't count comparisons.
+pub fn bound_library(sections: [Section], order: [Size], name: Name) -> Size? {
+  claim every libraries: List<Library> {
+    if are_built(libraries, sections) { result == exporters(libraries, order, name).first() }
+  } by {
+    first_exporter_is_bound(libraries, order, name)
+  }
+
+  var unpaid = Cost {}
+  bind(sections, order, name, edit unpaid).map(place => order[place])
+}
+
 // Returns the libraries after `place` that have the name too. The loader never looks at those, so
 // this search costs the program nothing.
 pub fn hidden_by(sections: [Section], order: [Size], name: Name, place: Size) -> List<Size> {

@@ -2,6 +2,7 @@
 import unicode { Align }
 import ./advice { Advice }
 import ./audit { Hidden, NameCost }
+import ./bindings { Bindings }
 import ./filter { shift_for }
 import ./findings { Line }
 import ./manifest { Import, Library, Manifest, Program }
@@ -148,12 +149,7 @@ pub fn lookups(distribution: Manifest, program: Program, traces: [Trace]) -> Tex
       notes.push("got past the filter of {library_names(distribution, lookup.misled)}")
     }
 
-    bound = if lookup.bound is some(library) {
-      distribution.libraries[library].name
-    } else {
-      "(missing)"
-    }
-
+    bound = bound_name(distribution, lookup.bound)
     table.add(
       cost_cells(lookup.cost)
         + [distribution.names.spelling(lookup.wanted.name), bound, notes.join("; ")]
@@ -168,6 +164,37 @@ pub fn lookups(distribution: Manifest, program: Program, traces: [Trace]) -> Tex
   }
 
   "{program.name}: {traces.size.with_noun("lookup")}, {comparisons}\nOrder: {order}\n\n{table.text()}"
+}
+
+pub fn bindings(distribution: Manifest, library: Size, found: Bindings) -> Text {
+  Library { name, imports, .. } = distribution.libraries[library]
+  var table = Table.new(["name", "binds to", "programs"], [])
+  for at, rows in found.by_import {
+    for bound, programs in rows {
+      table.add([
+        distribution.names.spelling(imports[at]),
+        bound_name(distribution, bound),
+        if rows.size == 1 { "(all)" } else { program_names(distribution, programs) },
+      ])
+    }
+  }
+
+  counts = "{imports.size.with_noun("import")}, {found.loaders.size.with_noun("program")}"
+  loaders = if found.loaders.is_empty() {
+    "no programs"
+  } else {
+    program_names(distribution, found.loaders)
+  }
+
+  "{name}: {counts}\nLoaded by: {loaders}\n\n{table.text()}"
+}
+
+fn bound_name(distribution: Manifest, bound: Size?) -> Text {
+  if bound is some(library) { distribution.libraries[library].name } else { "(missing)" }
+}
+
+fn program_names(distribution: Manifest, programs: [Size]) -> Text {
+  programs.map(program => distribution.programs[program].name).join(", ")
 }
 
 fn library_names(distribution: Manifest, libraries: [Size]) -> Text {
