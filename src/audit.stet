@@ -69,8 +69,8 @@ pub fn missing_names(distribution: Manifest, startups: [Startup]) -> List<Line<I
 
   var missing = Findings<Import>()
   for program, startup in startups {
-    for lookup in startup.lookups {
-      if lookup.place is none { missing.add(program, lookup.wanted.importer, lookup.wanted) }
+    for at, wanted in distribution.programs[program].all_imports(distribution.libraries) {
+      if startup.lookups[at].place is none { missing.add(program, wanted.importer, wanted) }
     }
   }
 
@@ -111,10 +111,9 @@ fn hidden_from(
 
   order = distribution.programs[program].order
   var found = List<Hidden>()
-  for lookup in startups[program].lookups {
-    wanted = lookup.wanted
+  for at, wanted in distribution.programs[program].all_imports(distribution.libraries) {
     proof first_exporter_is_bound(distribution.libraries, order, wanted.name)
-    place = lookup.place else continue
+    place = startups[program].lookups[at].place else continue
     hidden = hidden_by(sections, order, wanted.name, place)
     if not hidden.is_empty() { found.push(Hidden { wanted, bound: order[place], hidden }) }
   }
@@ -127,7 +126,7 @@ pub fn slowest_names(distribution: Manifest, startups: [Startup]) -> List<NameCo
   var costs = List<NameCost>(), positions = List<u32?>.filled(distribution.names.count(), none)
   for startup in startups {
     for lookup in startup.lookups {
-      name = lookup.wanted.name
+      name = lookup.name
       position = positions[name.id] else u32(costs.size)
       if position == costs.size {
         positions[name.id] = position

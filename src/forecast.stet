@@ -122,7 +122,7 @@ fn traffic(
 
       invariant are_hits(exports, so_far, hits) and misses == not_exported(exports, so_far)
 
-      name = lookup.wanted.name
+      name = lookup.name
       proof place_decides(libraries, program.order, visit.place, name)
       match lookup.place {
         some(place) if place < visit.place => {}

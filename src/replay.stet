@@ -1,8 +1,8 @@
 // Replays the lookups that a loader makes as each program starts.
 import parallel
 import ./loader {
-  binding, cost_in, exporters, first_exporter_is_bound, imports_of, looked_up, lookup_cost,
-  searched, section_bytes, start_cost,
+  binding, cost_in, exporters, first_exporter_is_bound, looked_up, lookup_cost, searched,
+  section_bytes, start_cost,
 }
 import ./manifest { Import, Library, Program }
 import ./names { Name, has_no_repeats }
@@ -10,7 +10,8 @@ import ./section { Cost, Section }
 import ./sizes { Sizes }
 
 // `place` is the position in the program's order of the library that the import binds to.
-pub data Lookup { wanted: Import, place: Size?, comparisons: Int }
+// The forecast reads each of these once for every library in that order, so keep them small.
+pub data Lookup { name: Name, place: Size?, comparisons: Int }
 
 // One program's start, with a lookup for each of its own and its libraries' imports.
 pub data Startup { lookups: List<Lookup>, cost: Cost }
@@ -39,7 +40,11 @@ pub fn run(libraries: [Library], sizes: [Sizes], programs: [Program]) -> Replay 
   sections = build_sections(libraries, sizes)
   startups = parallel.map(
     programs,
-    program => start(sections, program.order, program.all_imports(libraries)),
+    program => start(
+      sections,
+      program.order,
+      program.all_imports(libraries).map(wanted => wanted.name),
+    ),
   )
   prove every number, program in programs {
     every at, name in looked_up(libraries, program) {
@@ -78,19 +83,19 @@ pub fn build_sections(libraries: [Library], sizes: [Sizes]) -> List<Section> {
   parallel.filled_by(libraries.size, at => Section.new(libraries[at].exports, sizes[at]))
 }
 
-fn start(sections: [Section], order: [Size], imports: [Import]) -> Startup {
-  claim is_bound(sections, order, imports, result.lookups)
+fn start(sections: [Section], order: [Size], names: [Name]) -> Startup {
+  claim is_bound(sections, order, names, result.lookups)
   claim result.cost.exact_total() == result.lookups.sum(lookup => lookup.comparisons)
   claim every at, lookup in result.lookups {
-    lookup.comparisons == cost_up_to(sections, order, imports[at].name, lookup.place)
+    lookup.comparisons == cost_up_to(sections, order, names[at], lookup.place)
   }
 
   var lookups = List<Lookup>(), total = Cost {}
-  lookups.reserve(imports.size)
-  for wanted in imports {
+  lookups.reserve(names.size)
+  for name in names {
     var cost = Cost {}
-    place = bind(sections, order, wanted.name, edit cost)
-    lookups.push(Lookup { wanted, place, comparisons: cost.total() })
+    place = bind(sections, order, name, edit cost)
+    lookups.push(Lookup { name, place, comparisons: cost.total() })
     total.add(cost)
   }
 
@@ -166,10 +171,9 @@ pub fn trace_lookup(sections: [Section], order: [Size], wanted: Import) -> Trace
 pub spec fn are_bound(libraries: [Library], programs: [Program], startups: [Startup]) -> Bool {
   startups.size == programs.size and every number, program in programs {
     lookups = startups[number].lookups
-    imports = imports_of(libraries, program)
-    lookups.size == imports.size and every at, wanted in imports {
-      lookups[at].wanted == wanted
-        and lookups[at].place == binding(libraries, program.order, wanted.name)
+    names = looked_up(libraries, program)
+    lookups.size == names.size and every at, name in names {
+      lookups[at].name == name and lookups[at].place == binding(libraries, program.order, name)
     }
   }
 }
@@ -244,8 +248,8 @@ spec fn is_first(sections: [Section], order: [Size], name: Name, place: Size?) -
     and every earlier in 0..end { not has(sections, order[earlier], name) }
 }
 
-spec fn is_bound(sections: [Section], order: [Size], imports: [Import], lookups: [Lookup]) -> Bool {
-  lookups.size == imports.size and every at, wanted in imports {
-    lookups[at].wanted == wanted and is_first(sections, order, wanted.name, lookups[at].place)
+spec fn is_bound(sections: [Section], order: [Size], names: [Name], lookups: [Lookup]) -> Bool {
+  lookups.size == names.size and every at, name in names {
+    lookups[at].name == name and is_first(sections, order, name, lookups[at].place)
   }
 }

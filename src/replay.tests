@@ -22,7 +22,7 @@ test "bindings, hidden definitions and comparisons match the model" (sample: Sam
         == expected[i].library.map(pick => Int(pick))
       expect lookup.comparisons == expected[i].comparisons()
       if lookup.place is some(place) {
-        hidden = hidden_by(sections, program.order, lookup.wanted.name, place)
+        hidden = hidden_by(sections, program.order, lookup.name, place)
         expect hidden.map(library => Int(library)) == expected[i].hidden.map(pick => Int(pick))
       }
     }
@@ -64,8 +64,7 @@ test "a name with the same hash in an earlier library isn't picked up" {
   libraries = distribution.libraries
   sections = build_sections(libraries, distribution.sizes())
   program = distribution.programs[0]
-  startup = start(sections, program.order, program.all_imports(libraries))
-  wanted = Import { importer: none, name: program.imports[0] }
-  expect startup.lookups == [Lookup { wanted, place: 1, comparisons: 6 }]
+  startup = start(sections, program.order, program.imports)
+  expect startup.lookups == [Lookup { name: program.imports[0], place: 1, comparisons: 6 }]
   expect startup.cost == Cost { filters: 2, hashes: 2, names: 2 }
 }
