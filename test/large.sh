@@ -1,6 +1,7 @@
 #!/bin/sh
 # Audits a whole distribution: 3,000 libraries with a million exports, and 10,000 programs with
 # 3 million imports. Then it applies the suggested sizes, and checks that they do what was promised.
+# Last, it gives the libraries needs and imports of their own, for over ten million lookups.
 set -eu
 
 fail() { echo "$1"; exit 1; }
@@ -97,3 +98,38 @@ awk '{ print } $1 == "library" { print "sizes words=1 buckets=1" }' today.txt > 
 audit starved.txt starved
 [ "$(totals starved suggested)" = "$(totals starved today)" ] || fail "the starved sizes changed"
 [ "$(findings starved)" = "$(findings before)" ] || fail "the starved sizes changed the findings"
+
+# Each small library imports 20 names from each of two that it needs, and so has no findings.
+# But lib2.so has a missing name and a hidden definition, in each of the thousands of programs that
+# load it.
+awk 'function below(n) { seed = seed * 16807 % 2147483647; return seed % n }
+BEGIN { seed = 1; split("open close read_next set_option free", verb) }
+{ print }
+$1 == "library" && $2 == "lib2.so" { print "needs lib1.so lib0.so\nimports absent log_message" }
+$1 == "library" && (library = substr($2, 4) + 0) >= 20 {
+  needs[0] = 2 + below(18)
+  needs[1] = 2 + below(1 + below(int(library / 8)))
+  print "needs lib" needs[0] ".so lib" needs[1] ".so"
+  for (i = 0; i < 40; i++) {
+    number = int(i / 2)
+    print "imports lib" needs[i % 2] "_" verb[number % 5 + 1] "_item_" number
+  }
+}' today.txt > linked.txt
+mv linked.txt today.txt
+
+audit today.txt before
+lookups=$(awk 'NR == 1 { gsub(",", ""); print $5 }' before)
+[ "$lookups" -gt 10000000 ] || fail "there are only $lookups lookups"
+grep -qx 'Missing names: 101' before || fail "expected 101 missing names"
+grep -qx 'Hidden definitions: 41' before || fail "expected 41 hidden definitions"
+check_promise before
+
+# The audit's lines for lib2.so stand for just the programs that `bindings` says load it.
+"$PROGRAM" bindings today.txt lib2.so > bound
+set -- $(sed -n 's/^Loaded by: //p' bound | tr -d ,)
+[ $# -gt 1000 ] && [ $# -lt 10000 ] || fail "$# programs load lib2.so"
+whose="lib2.so in $1 and $(echo $(($# - 1)) | sed 's/...$/,&/') more"
+grep -qx "  $whose: absent" before || fail "expected $whose to miss a name"
+grep -qx "  $whose: log_message from lib1.so hides lib0.so" before || fail "expected $whose to hide one"
+grep -qx '  absent  *(missing)  *(all)' bound || fail "bindings has absent wrong"
+grep -qx '  log_message  *lib1.so  *(all)' bound || fail "bindings has log_message wrong"
