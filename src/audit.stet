@@ -52,6 +52,34 @@ pub spec fn is_clean(distribution: Manifest) -> Bool {
   }
 }
 
+pub proof fn clean_if_no_lines(
+  distribution: Manifest,
+  missing: [Line<Import>],
+  hidden: [Line<Hidden>],
+) {
+  require lists_missing(distribution, missing), lists_hidden(distribution, hidden)
+  require not distribution.programs.is_empty()
+  claim is_clean(distribution) == (missing.is_empty() and hidden.is_empty())
+
+  if missing.first() is some(line) {
+    prove reports(missing, line.program, line.finding)
+  } else if hidden.first() is some(line) {
+    prove reports(hidden, line.program, line.finding)
+  } else {
+    prove every program, _ in distribution.programs {
+      every wanted in imports(distribution, program) {
+        candidates(distribution, program, wanted.name).size == 1
+      }
+    } by {
+      all = candidates(distribution, program, wanted.name)
+      prove not reports(missing, program, wanted)
+      if all.size > 1 {
+        prove not reports(hidden, program, Hidden { wanted, bound: all[0], hidden: all[1..] })
+      }
+    }
+  }
+}
+
 spec fn is_missing(distribution: Manifest, program: Int, wanted: Import) -> Bool {
   imports(distribution, program).has(wanted)
     and candidates(distribution, program, wanted.name).is_empty()
@@ -69,7 +97,30 @@ pub fn missing_names(distribution: Manifest, startups: [Startup]) -> List<Line<I
 
   var missing = Findings<Import>()
   for program, startup in startups {
+    invariant every other: Size {
+      every each: Import {
+        reports(missing.lines, other, each)
+          == (other < program and is_missing(distribution, other, each))
+      }
+    }
+
+    spec earlier = missing.lines
     for at, wanted in distribution.programs[program].all_imports(distribution.libraries) {
+      invariant every other: Size {
+        every each: Import {
+          reports(missing.lines, other, each)
+            == (reports(earlier, other, each)
+              or other == program
+                and imports(distribution, program)[..at].has(each)
+                and candidates(distribution, program, each.name).is_empty())
+        }
+      }
+
+      proof first_exporter_is_bound(
+        distribution.libraries,
+        distribution.programs[program].order,
+        wanted.name,
+      )
       if startup.lookups[at].place is none { missing.add(program, wanted.importer, wanted) }
     }
   }
@@ -92,7 +143,25 @@ pub fn hidden_definitions(
 
   var all = Findings<Hidden>()
   for program, found in take by_program {
-    for each in take found { all.add(program, each.wanted.importer, each) }
+    invariant every other: Size {
+      every each: Hidden {
+        reports(all.lines, other, each)
+          == (other < program and is_hidden(distribution, other, each))
+      }
+    }
+
+    spec earlier = all.lines
+    spec listed = found
+    for at, one in take found {
+      invariant every other: Size {
+        every each: Hidden {
+          reports(all.lines, other, each)
+            == (reports(earlier, other, each) or other == program and listed[..at].has(each))
+        }
+      }
+
+      all.add(program, one.wanted.importer, one)
+    }
   }
 
   all.lines
@@ -112,6 +181,12 @@ fn hidden_from(
   order = distribution.programs[program].order
   var found = List<Hidden>()
   for at, wanted in distribution.programs[program].all_imports(distribution.libraries) {
+    invariant every each: Hidden {
+      found.has(each)
+        == (imports(distribution, program)[..at].has(each.wanted)
+          and is_hidden(distribution, program, each))
+    }
+
     proof first_exporter_is_bound(distribution.libraries, order, wanted.name)
     place = startups[program].lookups[at].place else continue
     hidden = hidden_by(sections, order, wanted.name, place)

@@ -22,10 +22,25 @@ pub fn Bindings.new(distribution: Manifest, sections: [Section], library: Size) 
   loaders =
     List<Size>.filled_by(programs.size, at => at).filter(at => programs[at].order.has(library))
   by_import = parallel.map(distribution.libraries[library].imports, name => {
-    loaders.group_by(at => bound_library(sections, programs[at].order, name))
+    rows_of(distribution, sections, loaders, name)
   })
 
   Bindings { loaders, by_import }
+}
+
+fn rows_of(distribution: Manifest, sections: [Section], loaders: [Size], name: Name) -> Rows {
+  proved require are_built(distribution.libraries, sections)
+  claim are_rows(distribution, loaders, name, result)
+
+  var rows = Rows()
+  for at, program in loaders {
+    invariant are_rows(distribution, loaders[..at], name, rows)
+
+    bound = bound_library(sections, distribution.programs[program].order, name)
+    rows.get_or_insert(bound, []).push(program)
+  }
+
+  rows
 }
 
 // The loaders are just the programs that load the library, and each of its imports has its rows.

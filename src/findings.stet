@@ -15,11 +15,22 @@ pub type Findings<T: Key> {
   pub readonly lines: List<Line<T>>,
   shared: Map<T, Size>,  // The position of the line for each finding about a library's import.
 }
+  claim every finding, position in @shared {
+    position < @lines.size and @lines[position].finding == finding
+  }
 
 pub fn Findings.new<T: Key>() -> Findings<T> { Findings { lines: [], shared: Map() } }
 
 // `importer` is none for a program's own import, which always gets a line to itself.
 pub fn Findings.add<T: Key + Copy>(edit self, program: Size, importer: Size?, take finding: T) {
+  // Merging loses nothing, and makes nothing up.
+  claim every other: Size {
+    every found: T {
+      reports(@lines, other, found)
+        == (reports(old @lines, other, found) or other == program and found == old finding)
+    }
+  }
+
   position = if importer is none {
     @lines.size
   } else {

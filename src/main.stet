@@ -117,6 +117,7 @@ fn run_audit(distribution: Manifest, options: AuditOptions) -> u8 {
   print(report.missing_names(distribution, missing))
   print(report.hidden_definitions(distribution, hidden))
   print(report.suggestions(distribution, advice))
+  proof audit.clean_if_no_lines(distribution, missing, hidden)
   if missing.is_empty() and hidden.is_empty() { 0 } else { 1 }
 }
 

@@ -2,7 +2,7 @@
 import ./filter { Order, max_order }
 import ./loader { imports_of }
 import ./names { Name, Names, has_no_repeats }
-import ./order { load_order }
+import ./order { is_load_order, load_order }
 import ./sizes { BucketCount, Sizes, max_buckets }
 
 // Here and in a Program, other libraries are given by their positions in the manifest.
@@ -42,7 +42,9 @@ pub type Manifest {
   claim every library in @libraries { is_name_list(@names, library.exports) }
   claim every library in @libraries { is_name_list(@names, library.imports) }
   claim every program in @programs { is_name_list(@names, program.imports) }
+  claim every library in @libraries { is_order(library.needs, @libraries.size) }
   claim every program in @programs { is_order(program.order, @libraries.size) }
+  claim every program in @programs { is_load_order(@libraries, program.needs, program.order) }
 
 // The names all come from one table, so they compare as their spellings do, and none is repeated.
 pub spec fn is_name_list(names: Names, listed: [Name]) -> Bool {
@@ -254,10 +256,17 @@ fn Parser.finish(take self) -> Manifest fails BadLine {
   }
 
   var positions = Map<Text, Size>()
-  for name, _ in @libraries { positions[name] = positions.size }
+  for position, name in @libraries.keys() {
+    invariant positions.size == position
+    invariant every known, at in positions { at < position and @libraries.keys()[at] == known }
+
+    positions[name] = position
+  }
 
   var libraries = List<Library>()
   for name, draft in take @libraries {
+    invariant every library in libraries { is_order(library.needs, positions.size) }
+
     sizes = draft.sizes else Sizes.from_linker(draft.exports.size)
     needs = resolve(draft.uses.needs, positions)
     libraries.push(Library {
@@ -271,7 +280,7 @@ fn Parser.finish(take self) -> Manifest fails BadLine {
 
   var programs = List<Program>()
   for name, draft in take @programs {
-    invariant every program in programs { is_order(program.order, libraries.size) }
+    invariant every program in programs { is_load_order(libraries, program.needs, program.order) }
 
     needs = resolve(draft.needs, positions)
     order = load_order(libraries, needs)
@@ -293,8 +302,13 @@ fn Parser.first_unknown(self, needs: [Need]) -> Need? {
 
 // A library that's needed twice stays where it's first listed.
 fn resolve(needs: [Need], positions: Map<Text, Size>) -> List<Size> {
+  proved require every _, position in positions { position < positions.size }
+  claim is_order(result, positions.size)
+
   var resolved = Set<Size>()
   for need in needs {
+    invariant every position in resolved { position < positions.size }
+
     resolved.add(positions.get(need.library) else panic("an unknown library has been refused"))
   }
 
