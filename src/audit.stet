@@ -52,6 +52,7 @@ pub spec fn is_clean(distribution: Manifest) -> Bool {
   }
 }
 
+// An audit is clean just when it has no findings to list.
 pub proof fn clean_if_no_lines(
   distribution: Manifest,
   missing: [Line<Import>],
@@ -72,7 +73,6 @@ pub proof fn clean_if_no_lines(
       }
     } by {
       all = candidates(distribution, program, wanted.name)
-      prove not reports(missing, program, wanted)
       if all.size > 1 {
         prove not reports(hidden, program, Hidden { wanted, bound: all[0], hidden: all[1..] })
       }

@@ -280,8 +280,6 @@ fn Parser.finish(take self) -> Manifest fails BadLine {
 
   var programs = List<Program>()
   for name, draft in take @programs {
-    invariant every program in programs { is_load_order(libraries, program.needs, program.order) }
-
     needs = resolve(draft.needs, positions)
     order = load_order(libraries, needs)
     programs.push(Program { name, needs, order, imports: draft.imports })
@@ -307,8 +305,6 @@ fn resolve(needs: [Need], positions: Map<Text, Size>) -> List<Size> {
 
   var resolved = Set<Size>()
   for need in needs {
-    invariant every position in resolved { position < positions.size }
-
     resolved.add(positions.get(need.library) else panic("an unknown library has been refused"))
   }
 

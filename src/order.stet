@@ -80,6 +80,7 @@ pub proof fn loads_only_reached(libraries: [Library], needs: [Size], order: [Siz
   decreases at
 
   if at < needs.size {
+    // It's one of the program's own needs.
     prove reaches(libraries, needs, order[at], 0)
   } else if order[..at].find_where(each => needs_of(libraries, each).has(order[at]))
       is some(earlier) {
