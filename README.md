@@ -2,20 +2,23 @@
 
 Shows which symbol lookups make a distribution's programs slow to start. It builds a hash section
 for each shared library (a Bloom filter, buckets and an array of hashes, laid out as ELF's
-`.gnu.hash` is), and replays every program's lookups. Then it reports missing names, hidden
-definitions, and the table sizes that save the most comparisons per byte.
+`.gnu.hash` is), and replays the lookups of every program and the libraries that it loads. Then it
+reports missing names, hidden definitions, and the table sizes that save the most comparisons per
+byte.
 
 Build it with `stet build -o tmp/symaudit`, and try it on the invented distribution in examples/:
 
     tmp/symaudit audit examples/meadow.txt                   # the whole report
     tmp/symaudit audit examples/meadow.txt --budget 600 --top 3
     tmp/symaudit lookups examples/meadow.txt gallery         # each of one program's lookups
+    tmp/symaudit bindings examples/meadow.txt libpetal.so.4  # who loads it, and what it binds to
     tmp/symaudit section examples/meadow.txt libpollen.so.2  # one library's layout
     tmp/symaudit section examples/meadow.txt libpollen.so.2 --raw | od -A d -t x4
 
 `audit` exits with 1 if a name is missing or a definition is hidden. Every command exits with 2 for
 a mistake in its arguments or its manifest. A million exports and three million imports take about
-2 seconds and 350 MB on four cores.
+2 seconds and 350 MB on four cores. With the libraries' imports, eleven million lookups take about
+3 seconds and 600 MB, or 7 seconds if each program loads 200 libraries.
 
 `audit` also refuses a manifest that has no programs, with 2 and no report. But a manifest that's
 cut short after some program can't be told from a whole one, and may pass. So if a script writes the
@@ -27,26 +30,38 @@ manifest, check that script's exit code too.
     library libpetal.so.4
       exports window_new draw_text
       exports log_message
+      needs libbase.so.1
+      imports malloc free
       sizes words=1 buckets=3
 
     library libbase.so.1
       exports malloc free log_message
 
     program notepad
-      needs libpetal.so.4 libbase.so.1
+      needs libpetal.so.4
       imports window_new malloc log_message
 
-- `needs` is the program's whole search order, including the libraries that those depend on.
+- `needs` and `imports` stand under a program or a library. Libraries may need each other, or
+  themselves.
 - `exports`, `needs` and `imports` may each take many lines.
 - `sizes` is optional, and without it a library has the sizes that GNU ld would give it. `words`
   counts the filter's 64-bit words, and is a power of two up to 2^20. `buckets` is up to 2^24.
 - A manifest named `-` is read from standard input.
 
+A program's *order* begins with its own needs. Then each library in it, from the front, adds at the
+end those of its needs that aren't there yet. So if a needs c, b needs d and c needs e, `needs a b`
+gives a, b, c, d, e. The program *loads* the libraries in its order.
+
+A start looks up the program's imports, and then those of each library that it loads. Every lookup
+searches the program's whole order from the front, and counts toward that program. So a library that
+imports a name which it exports gets its own only if no earlier library has one.
+
 ## Reading the report
 
 A *comparison* is a test of a library's filter, of a stored hash, or of a name whose hash matched.
 Each lookup tests one filter for every library that it visits, so sizes can't lower that part. Only
-a better order can. `lookups` names the libraries whose filters let a name through in vain.
+a better order can. `lookups` names the libraries whose filters let a name through in vain, and
+says which library imported it, if one did.
 
     Hidden definitions: 2
       gallery: checksum from libpollen.so.2 hides libburrow.so.0
@@ -80,22 +95,44 @@ those that aren't listed, no library is told to go below its *least sizes*:
 
 So today's sizes are always allowed, however small a `sizes` line makes them.
 
+A finding about a library's import has one line for all the programs in which it turns out the same
+way. The line names the first of them:
+
+    libz in viewer: crc_table
+    libz in viewer and 2 more: malloc from libprof hides libc
+
+`bindings` shows what each of a library's imports binds to, in every program that loads it:
+
+    libz: 2 imports, 3 programs
+    Loaded by: viewer, trace, zip
+
+      name    binds to  programs
+      malloc  libc      viewer, zip
+      malloc  libprof   trace
+      memcpy  libc      (all)
+
 ## What's proved and what's tested
 
-Proved, for any manifest once it's been read:
+Proved, for any manifest once it's been read. A program's imports here are its own and those of each
+library that it loads.
 
 - Two names are equal just when they're spelled the same, and a name's hash is that of its spelling.
-  No list of exports, imports or needed libraries has a repeat.
+  No program or library has a repeat in its own exports, imports or needs.
+- A program loads exactly the libraries that its needs reach, directly or through others, each once.
+  Its own needs come first, as they're listed. The order of the rest is only tested.
 - A filter never rejects a name that its library exports, and a search of a section finds exactly
   those names.
 - Each import binds to the first library in its program's order that exports it, and to none only
   if none does. That holds at every size, so no suggestion can change a binding.
 - The list of missing names has every import that none of its program's libraries exports, and no
   other. The list of hidden definitions has every import that several of them export, with the first
-  and all of the rest, and no other. If the audit isn't refused, its result is 0 just when both are
-  empty.
+  and all of the rest, and no other. A line that stands for several programs is true of each. If
+  the audit isn't refused, its result is 0 just when both lists are empty.
 - An audit of a manifest with no programs never passes.
 - `lookups` traces each of the program's imports to that first library, and to all that it hides.
+- `bindings` has just the programs that load the library. For each of the library's imports, it puts
+  each of them in the row of that first library, or of none, and in no other row. So `audit`,
+  `lookups` and `bindings` agree about every binding.
 - The suggestion has sizes for each library, with no fewer words or buckets than its least sizes. If
   you use all of them, the sections are within the budget that was asked for. A budget is refused
   just when the least sizes of all the libraries wouldn't fit, and so never if today's sizes do.
@@ -114,12 +151,14 @@ Also checked on every audit: the forecast for today's sizes equals the replay's 
 Only tested:
 
 - Reading the manifest: that each name, needed library and size ends up where it was listed, and
-  that no line is taken for part of the one before.
+  that no line is taken for part of the one before. Also which undeclared library is reported.
 - Reading the command line, and passing the audit's result on as the exit code.
 - That a refusal has the right message, exits with 2 and prints nothing else.
 - The text of the reports, and that no finding or change is listed twice. The printed findings,
-  suggestions, lookups and slowest programs are compared with a slow model of the loader, and a
-  large distribution is audited again with its suggested sizes.
+  suggestions, lookups, bindings and slowest programs are compared with a slow model of the loader,
+  and a large distribution is audited again with its suggested sizes.
+- Which findings share a line, which program that line names and how many more it counts, and the
+  order of findings, rows and ties. These are compared with the same model.
 - The slowest names, the split of a count into filters, hashes and names, and the counts and the
   notes on filters in `lookups`. These are compared with the same model, and the split for long
   buckets with a loader that walks the section's bytes.

@@ -130,6 +130,6 @@ set -- $(sed -n 's/^Loaded by: //p' bound | tr -d ,)
 [ $# -gt 1000 ] && [ $# -lt 10000 ] || fail "$# programs load lib2.so"
 whose="lib2.so in $1 and $(echo $(($# - 1)) | sed 's/...$/,&/') more"
 grep -qx "  $whose: absent" before || fail "expected $whose to miss a name"
-grep -qx "  $whose: log_message from lib1.so hides lib0.so" before || fail "expected $whose to hide one"
+grep -qx "  $whose: log_message from lib1.so hides lib0.so" before || fail "$whose hides none"
 grep -qx '  absent  *(missing)  *(all)' bound || fail "bindings has absent wrong"
 grep -qx '  log_message  *lib1.so  *(all)' bound || fail "bindings has log_message wrong"
