@@ -2,7 +2,13 @@
 
 ## Open questions
 
-None.
+1. **Should `--min-saving` be allowed to go over the budget?** The ticket leaves out every change
+   that saves fewer than N. But libraries that shrink pay for those that grow, and they seldom save
+   much. `audit examples/meadow.txt --min-saving 100` would be left with one change, and 1,048 bytes
+   against a budget of 896. That breaks rule 3, which the ticket doesn't name, so the rule wins: on
+   just those inputs, the small changes that rules 3 and 7 need stay in the list. This is common
+   without `--budget`. The other ways are to go over the budget and say so, or to leave out large
+   changes too until the rest fit, which can't meet a budget that's below today's bytes.
 
 ## Rules that must always hold
 
@@ -23,6 +29,8 @@ None.
 11. Every rule about a program's imports, findings and promised savings holds for the imports of the
     libraries that it loads too.
 12. `bindings`, `lookups` and `audit` never disagree about a binding.
+13. If I make exactly the changes that are listed, I get the bytes and comparisons in the
+    `suggested` row, with `--min-saving` or without it.
 
 ## Other rules
 
@@ -61,7 +69,14 @@ None.
   no report is printed.
 - `audit` reports a mistake in a line ahead of a lack of programs, and that ahead of a budget that's
   too small. A program that needs and imports nothing still counts as a program.
-- `--top` cuts only the lists of slowest programs and names. Findings and changes are listed in full.
+- `--top` cuts only the lists of slowest programs and names, and never the findings or the changes.
+- `--min-saving N` only leaves changes out, after the sizes are chosen, and never one that saves N
+  or more. It leaves out all the others if the sections then fit the budget.
+- If they don't, small changes are put back until rules 3 and 7 hold. First come those that free
+  bytes and lose no comparisons, most bytes first. Then those that lose some, fewest for each byte
+  first, and last the rest, largest saving first. Ties are in the report's order. Then any that the
+  rules can do without is left out again, latest first. That needn't give the fewest changes.
+- An N of 2^63 or more is refused as out of range.
 - Changes that add no bytes and lose no comparisons are listed first, then those that add bytes, best
   rate first, and last those that give up comparisons.
 - A name's cost in the report is its total over all programs. Tied programs keep the manifest's
