@@ -1,0 +1,93 @@
+import random
+import ./sizes { Sizes }
+
+// Each pair is the bytes that one library's change adds, and the comparisons that it saves. The
+// budget is `room` bytes above today's.
+fn advising(pairs: [(Int, Int)], room: Int) -> Advice {
+  today = Choice { sizes: Sizes { order: 0, buckets: 1 }, bytes: 1000, comparisons: 1000 }
+  Advice {
+    budget: 1000 * pairs.size + room,
+    today: List.filled(pairs.size, today),
+    suggested: pairs.map(((added, saved)) => Choice {
+      sizes: Sizes { order: 1, buckets: 1 },
+      bytes: 1000 + added,
+      comparisons: 1000 - saved,
+    }),
+  }
+}
+
+// The libraries whose changes stay.
+fn staying(pairs: [(Int, Int)], room: Int, min_saving: MinSaving) -> List<Int> {
+  without_small_changes(advising(pairs, room), min_saving)
+    .changes()
+    .map(change => Int(change.library))
+    .sorted()
+}
+
+test "a change stays if it saves the least that's asked for, or more" {
+  pairs = [(8, 10), (8, 9), (-8, 0), (-8, -1), (0, 11)]
+  expect staying(pairs, 16, 0) == [0, 1, 2, 4]
+  expect staying(pairs, 16, 1) == [0, 1, 4]
+  expect staying(pairs, 16, 10) == [0, 4]
+  expect staying(pairs, 16, 11) == [4]
+  expect staying(pairs, 16, Int.max_value()) == []
+  expect staying([], 0, 1) == []
+}
+
+test "small changes stay to pay for a large one, and those that free the most go first" {
+  pairs = [(40, 50), (-8, 0), (-32, 0), (-16, 2), (12, 3)]
+  expect staying(pairs, 40, 10) == [0]
+  expect staying(pairs, 39, 10) == [0, 2]
+  expect staying(pairs, 8, 10) == [0, 2]
+  expect staying(pairs, 7, 10) == [0, 2, 3]
+}
+
+test "a budget below today's bytes is met, though no change is large" {
+  expect staying([(-8, 0), (-32, 0), (8, 5)], -32, 10) == [1]
+  expect staying([(-8, -3), (-32, -4)], -40, 0) == [0, 1]
+}
+
+test "a change that loses comparisons stays only if the others can't free enough" {
+  pairs = [(40, 50), (-8, 0), (-40, -20), (-32, -1)]
+  expect staying(pairs, 32, 10) == [0, 1]
+  expect staying(pairs, 0, 10) == [0, 1, 3]
+
+  // Once it's there, the one that loses nothing isn't needed.
+  expect staying(pairs, 8, 10) == [0, 3]
+}
+
+test "paying for a large change never leaves the programs slower than today" {
+  expect staying([(8, 10), (-40, -10), (8, 8), (8, 9)], 0, 10) == [0, 1]
+  expect staying([(8, 10), (-40, -11), (8, 8), (8, 9)], 0, 10) == [0, 1, 3]
+  expect staying([(8, 10), (-40, -20), (8, 8), (8, 9)], 0, 10) == [0, 1, 2, 3]
+
+  // Unless today's sizes don't fit.
+  expect staying([(8, 10), (-40, -20), (8, 8), (8, 9)], -1, 10) == [0, 1]
+}
+
+test "small changes that only need each other are all left out" {
+  expect staying([(8, 5), (-8, -5)], 0, 6) == []
+}
+
+fn keeps_the_rules(pairs: [(Int, Int)], libraries: [Int], room: Int) -> Bool {
+  libraries.sum(at => pairs[at].0) <= room and (room < 0 or libraries.sum(at => pairs[at].1) >= 0)
+}
+
+test "at every budget, a small change stays only if a rule needs it" (seed: u64) {
+  var rng = random.new(seed)
+  pairs = List.filled_by(7, _ => (rng.below(17) - 8, rng.below(21) - 10))
+  all = List.filled_by(pairs.size, at => Int(at))
+  min_saving = rng.below(12)
+  large = all.filter(at => pairs[at].1 >= min_saving)
+  for room in -56..=56 {
+    // These are the budgets for which the whole list could have been suggested.
+    if not keeps_the_rules(pairs, all, room) { continue }
+    stay = staying(pairs, room, min_saving)
+    expect keeps_the_rules(pairs, stay, room)
+    if keeps_the_rules(pairs, large, room) { expect stay == large }
+    expect large.all(at => stay.has(at))
+    for at in stay {
+      expect large.has(at) or not keeps_the_rules(pairs, stay.filter(other => other != at), room)
+    }
+  }
+}
