@@ -7,6 +7,7 @@ import ./audit
 import ./bindings { Bindings }
 import ./loader { imports_of }
 import ./manifest { Manifest }
+import ./rebuilds { MinSaving, without_small_changes }
 import ./replay
 import ./report
 import ./section { Section }
@@ -23,6 +24,9 @@ type Command =
 data AuditOptions {
   budget: Size?,   // bytes for all the sections together, in place of what they take today
   top: Size = 10,  // how many of the slowest programs and names to list
+  // leave out changes that save fewer than N comparisons, unless that would go over the budget
+  // or be slower than today
+  min_saving: MinSaving?,
 }
 
 data SectionOptions {
@@ -86,7 +90,15 @@ fn run_audit(distribution: Manifest, options: AuditOptions) -> u8 {
 
   // So is the advice, which is for the budget that was asked for.
   claim before advise(_, _, limit) { limit == options.budget }
-  claim before report.suggestions(_, shown) { last advise returned given and shown == given }
+  claim before report.suggestions(_, shown) {
+    last advise returned given
+      and if options.min_saving is some(least) {
+        shown == without_small_changes(given, least)
+      } else {
+        shown == given
+      }
+  }
+
   claim if succeeds {
     any report.suggestions(_, _) returned text { was_printed(text) }
   }
@@ -103,11 +115,13 @@ fn run_audit(distribution: Manifest, options: AuditOptions) -> u8 {
     replay.run(distribution.libraries, distribution.sizes(), programs)
   missing = audit.missing_names(distribution, startups)
   hidden = audit.hidden_definitions(distribution, sections, startups)
-  advice = advise(distribution, startups, options.budget) catch too_small {
+  var advice = advise(distribution, startups, options.budget) catch too_small {
     fail Refused {
       message: "the budget is too small: the sections need at least {too_small.least} bytes",
     }
   }
+
+  if options.min_saving is some(least) { advice = without_small_changes(advice, least) }
 
   print(report.summary(distribution, startups))
   print(report.slow_programs(distribution, startups, options.top))

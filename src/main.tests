@@ -258,6 +258,241 @@ test "the counts and the suggested sizes take in the libraries' lookups" with sc
   })
 }
 
+// With bytes to spare, its changes save 69, 17, 10 and 0 comparisons.
+const uneven = """
+  library libui
+    exports ui1 ui2 ui3 ui4 ui5 ui6 ui7 ui8 ui9 ui10 ui11 ui12
+    sizes words=1 buckets=1
+    needs libc
+    imports c3 c7 c8
+  library libnet
+    exports net1 net2 net3 net4 net5 net6
+    sizes words=1 buckets=1
+  library libc
+    exports c1 c2 c3 c4 c5 c6 c7 c8
+    sizes words=1 buckets=2
+  library libidle
+    exports idle1 idle2 idle3 idle4
+  program viewer
+    needs libui libnet
+    imports ui9 ui10 ui11 ui12 net5 net6 c1
+  program editor
+    needs libui
+    imports ui8 ui11 ui12 c8
+
+  """
+
+test "--min-saving leaves out the changes that save less, and keeps one that saves just that"
+    with scenarios {
+  with_tool(() => {
+    stdout = """
+      4 libraries, 2 programs, 17 lookups, 161 comparisons
+
+      Slowest programs: 2
+        comparisons  filters  hashes  names  lookups  program
+                 96       20      64     12       10  viewer
+                 65       11      45      9        7  editor
+
+      Slowest names: 10 of 11
+        comparisons  lookups  name
+                 28        2  ui11
+                 28        2  ui12
+                 22        3  c8
+                 15        2  c7
+                 12        1  ui10
+                 11        1  ui9
+                 11        2  c3
+                 11        1  ui8
+                  9        1  net5
+                  9        1  net6
+
+      Missing names: none
+
+      Hidden definitions: none
+
+      Budget: 600 bytes
+                   bytes  comparisons
+        today        244          161
+        suggested    344           75
+
+      Suggested sizes: 2
+        saved  bytes  per byte  library  today              suggested
+           69    +64      1.08  libui    words=1 buckets=1  words=1 buckets=17
+           17    +36      0.47  libc     words=1 buckets=2  words=1 buckets=11
+
+      """
+    expect run_command("audit - --budget 600 --min-saving 17", input: uneven)
+      == CommandResult { stdout }
+  })
+}
+
+// Audits `uneven`, and checks that the options change nothing before the budget.
+fn expect_advice(options: Str, advice: Str) {
+  start = """
+    4 libraries, 2 programs, 17 lookups, 161 comparisons
+
+    Slowest programs: 1 of 2
+      comparisons  filters  hashes  names  lookups  program
+               96       20      64     12       10  viewer
+
+    Slowest names: 1 of 11
+      comparisons  lookups  name
+               28        2  ui11
+
+    Missing names: none
+
+    Hidden definitions: none
+
+
+    """
+  with_tool(() => {
+    expect run_command("audit - --top 1 {options}", input: uneven)
+      == CommandResult { stdout: start + advice }
+  })
+}
+
+test "a change that saves one less than --min-saving is left out" with scenarios {
+  advice = """
+    Budget: 600 bytes
+                 bytes  comparisons
+      today        244          161
+      suggested    308           92
+
+    Suggested sizes: 1
+      saved  bytes  per byte  library  today              suggested
+         69    +64      1.08  libui    words=1 buckets=1  words=1 buckets=17
+
+    """
+  expect_advice("--budget 600 --min-saving 18", advice)
+}
+
+test "--min-saving 0 keeps a change that saves nothing" with scenarios {
+  advice = """
+    Budget: 600 bytes
+                 bytes  comparisons
+      today        244          161
+      suggested    360           65
+
+    Suggested sizes: 4
+      saved  bytes  per byte  library  today              suggested
+          0     -8            libidle  words=1 buckets=3  words=1 buckets=1
+         69    +64      1.08  libui    words=1 buckets=1  words=1 buckets=17
+         17    +36      0.47  libc     words=1 buckets=2  words=1 buckets=11
+         10    +24      0.42  libnet   words=1 buckets=1  words=1 buckets=7
+
+    """
+  expect_advice("--budget 600 --min-saving 0", advice)
+}
+
+test "--min-saving can leave no changes" with scenarios {
+  advice = """
+    Budget: 244 bytes
+                 bytes  comparisons
+      today        244          161
+      suggested    244          161
+
+    Suggested sizes: none
+
+    """
+  expect_advice("--min-saving 51", advice)
+}
+
+test "the bytes of a change that's left out aren't given to another" with scenarios {
+  advice = """
+    Budget: 312 bytes
+                 bytes  comparisons
+      today        244          161
+      suggested    284           97
+
+    Suggested sizes: 1
+      saved  bytes  per byte  library  today              suggested
+         64    +40      1.60  libui    words=1 buckets=1  words=1 buckets=11
+
+    """
+  expect_advice("--budget 312 --min-saving 20", advice)
+}
+
+test "--min-saving leaves the findings and the exit code alone" with scenarios {
+  input = uneven
+    + "program broken\n  needs libprof libc\n  imports c1 gone\nlibrary libprof\n  exports c1\n"
+  with_tool(() => {
+    stdout = """
+      5 libraries, 3 programs, 19 lookups, 166 comparisons
+
+      Slowest programs: 1 of 3
+        comparisons  filters  hashes  names  lookups  program
+                 96       20      64     12       10  viewer
+
+      Slowest names: 1 of 12
+        comparisons  lookups  name
+                 28        2  ui11
+
+      Missing names: 1
+        broken: gone
+
+      Hidden definitions: 1
+        broken: c1 from libprof hides libc
+
+      Budget: 600 bytes
+                   bytes  comparisons
+        today        280          166
+        suggested    380           80
+
+      Suggested sizes: 2
+        saved  bytes  per byte  library  today              suggested
+           69    +64      1.08  libui    words=1 buckets=1  words=1 buckets=17
+           17    +36      0.47  libc     words=1 buckets=2  words=1 buckets=11
+
+      """
+    expect run_command("audit - --budget 600 --top 1 --min-saving 11", input: input)
+      == CommandResult { exit_code: 1, stdout }
+  })
+}
+
+test "--min-saving keeps a small change that pays for a large one" with scenarios {
+  with_tool(() => {
+    expected = """
+      Budget: 896 bytes
+                   bytes  comparisons
+        today        896          463
+        suggested    672          232
+
+      Suggested sizes: 2
+        saved  bytes  per byte  library        today                suggested
+            0   -376            libchirp.so.1  words=16 buckets=67  words=1 buckets=3
+          231   +152      1.52  libpetal.so.4  words=1 buckets=1    words=2 buckets=37
+
+      """
+    expect run_command("audit meadow --min-saving 100").stdout.ends_with(expected)
+  })
+}
+
+test "--min-saving leaves nothing out at the least budget, and doesn't change a refusal"
+    with scenarios {
+  with_tool(() => {
+    budget = each(440, 439)
+    expect run_command("audit meadow --budget {budget} --min-saving 0")
+      == run_command("audit meadow --budget {budget}")
+  })
+}
+
+test "--min-saving takes a whole number from 0 up, and only audit has it" with scenarios {
+  with_tool(() => {
+    for bad in ["-1", "few", "1.5", ""] {
+      refused = run_command("audit - --min-saving {bad}", input: "program static\n")
+      expect refused.exit_code == 2 and refused.stdout == ""
+      expect refused.stderr.contains("--min-saving")
+    }
+
+    expect run_command("audit meadow --min-saving {Int.max_value()}").stdout
+      .ends_with("Suggested sizes: none\n")
+    expect run_command("audit --help").stdout.contains("--min-saving N")
+    expect run_command("lookups meadow gallery --min-saving 1").exit_code == 2
+    expect run_command("bindings meadow libbase.so.1 --min-saving 1").exit_code == 2
+    expect run_command("section meadow libbase.so.1 --min-saving 1").exit_code == 2
+  })
+}
+
 // What libz's imports bind to depends on the program that loads it.
 const profiled = """
   library libc

@@ -8,7 +8,7 @@ pub type MinSaving = Int where it >= 0
 // A change is small if it saves fewer than `min_saving` comparisons. Libraries that shrink pay for
 // those that grow, so a small change stays if the budget can't be met without it. It also stays if
 // the programs would otherwise be slower than today, when today's sizes fit.
-pub fn without_small_changes(advice: Advice, min_saving: MinSaving) -> Advice {
+pub fn without_small_changes(take advice: Advice, min_saving: MinSaving) -> Advice {
   limits = Limits(advice)
   small = advice.changes()
     .filter(change => change.saved < min_saving)
