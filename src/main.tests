@@ -1,6 +1,6 @@
 // These tests run the real main on a simulated machine.
 import server/scenarios { CommandResult, run_command, start_command }
-import ./worlds { Extra, ModelFinding, ModelSizes, Pick, Sample, spelling }
+import ./worlds { Extra, ModelFinding, ModelSizes, Pick, Sample, World, spelling }
 
 const meadow: [u8] = embed "../examples/meadow.txt"
 
@@ -963,6 +963,40 @@ test "a long name is printed whole" with scenarios {
   })
 }
 
+fn change_rows(report: Str) -> List<Text> {
+  paragraph(report, "Suggested").filter(line => line.contains("="))
+}
+
+// Makes just the changes that a report lists, and compares each row and the totals with the model.
+fn expect_promises_kept(world: World, budget: Int, report: Str) {
+  var after = copy world
+  for row in change_rows(report) {
+    cells = row.words().list()
+    [name, old_words, old_buckets, words, buckets] =
+      cells.last_items(5) else panic("a row is short")
+    library = number(name.trim_prefix("lib"))
+    before = copy after
+    current = before.libraries[library].sizes
+    expect "{old_words} {old_buckets}" == "words={1 << current.order} buckets={current.buckets}"
+    after.libraries[library].sizes = ModelSizes {
+      order: u64(number(words.trim_prefix("words="))).trailing_zeros(),
+      buckets: number(buckets.trim_prefix("buckets=")),
+    }
+
+    expect number(cells[0]) == before.comparisons() - after.comparisons()
+    expect number(cells[1]) == after.bytes() - before.bytes()
+  }
+
+  expect after.bytes() <= budget
+  if world.bytes() <= budget { expect after.comparisons() <= world.comparisons() }
+  expect paragraph(report, "Budget") == [
+    "Budget: {budget.with_commas()} bytes",
+    "bytes comparisons",
+    "today {world.bytes().with_commas()} {world.comparisons().with_commas()}",
+    "suggested {after.bytes().with_commas()} {after.comparisons().with_commas()}",
+  ]
+}
+
 test "each printed suggestion does in the model what its row says" (sample: Sample, extra: Extra?)
     with scenarios {
   world = sample.each_world()
@@ -976,31 +1010,42 @@ test "each printed suggestion does in the model what its row says" (sample: Samp
       return
     }
 
-    var after = copy world
-    for row in paragraph(audited.stdout, "Suggested").filter(line => line.contains("=")) {
-      cells = row.words().list()
-      [name, old_words, old_buckets, words, buckets] =
-        cells.last_items(5) else panic("a row is short")
-      library = number(name.trim_prefix("lib"))
-      before = copy after
-      current = before.libraries[library].sizes
-      expect "{old_words} {old_buckets}" == "words={1 << current.order} buckets={current.buckets}"
-      after.libraries[library].sizes = ModelSizes {
-        order: u64(number(words.trim_prefix("words="))).trailing_zeros(),
-        buckets: number(buckets.trim_prefix("buckets=")),
+    expect_promises_kept(world, budget, audited.stdout)
+  })
+}
+
+fn column(row: Str, at: Size) -> Int { number(row.words().list()[at]) }
+
+test "--min-saving only takes rows out of the list, and what's left keeps its promises" (
+  sample: Sample,
+  extra: Extra?,
+) with scenarios {
+  world = sample.each_world()
+  budget = extra.map(bytes => world.least_bytes() + bytes) else world.bytes()
+  option = if extra is none { "" } else { " --budget {budget}" }
+  with_tool(() => {
+    whole = run_command("audit -{option}", input: world.manifest())
+    for least in [0, 1, 5] {
+      cut = run_command("audit -{option} --min-saving {least}", input: world.manifest())
+      if budget < world.least_bytes() {
+        expect cut == whole
+        continue
       }
 
-      expect number(cells[0]) == before.comparisons() - after.comparisons()
-      expect number(cells[1]) == after.bytes() - before.bytes()
-    }
+      expect cut.exit_code == whole.exit_code
+      expect cut.stdout.cut_text("Budget").0 == whole.stdout.cut_text("Budget").0
+      expect_promises_kept(world, budget, cut.stdout)
 
-    expect after.bytes() <= budget
-    expect paragraph(audited.stdout, "Budget") == [
-      "Budget: {budget.with_commas()} bytes",
-      "bytes comparisons",
-      "today {world.bytes().with_commas()} {world.comparisons().with_commas()}",
-      "suggested {after.bytes().with_commas()} {after.comparisons().with_commas()}",
-    ]
+      (all, listed) = (change_rows(whole.stdout), change_rows(cut.stdout))
+      expect paragraph(cut.stdout, "Suggested")[0]
+        == "Suggested sizes: {count_or_none(listed.size)}"
+      large = all.filter(row => column(row, 0) >= least)
+      if world.bytes() + large.sum(row => column(row, 1)) <= budget {
+        expect listed == large
+      } else {
+        expect listed == all.filter(row => large.has(row) or listed.has(row))
+      }
+    }
   })
 }
 

@@ -74,6 +74,18 @@ check_promise() {
 
 check_promise before
 
+# Prints the rows of a report's changes that save at least so many comparisons.
+saving() { awk -v least="$2" '/ words=/ { gsub(",", ""); $1 += 0; if ($1 >= least) print }' "$1"; }
+
+# The large changes are as they were, and enough small ones stay to pay for them.
+audit today.txt fewer --min-saving 1000
+[ "$(saving fewer 1000)" = "$(saving before 1000)" ] || fail "the large changes aren't the same"
+[ "$(grep -c ' words=' fewer)" -lt "$(grep -c ' words=' before)" ] || fail "no change was left out"
+set -- $(totals fewer today) $(totals fewer suggested)
+[ "$3" -le "$1" ] || fail "the fewer changes take $3 bytes, and the budget is $1"
+[ "$4" -lt "$2" ] || fail "the fewer changes take $4 comparisons, against $2 today"
+check_promise fewer
+
 # The least budget leaves a word for every 32 exports and a bucket for every 4. GNU ld gives each of
 # these libraries more than that today.
 least=$(awk '$1 == "library" { library = $2 }
