@@ -178,7 +178,7 @@ pub fn Advice.changes(self) -> List<Change> {
   })
 }
 
-spec fn Advice.is_true(self, change: Change) -> Bool {
+pub spec fn Advice.is_true(self, change: Change) -> Bool {
   @today.get(change.library) is some(current)
     and @suggested.get(change.library) is some(new)
     and new.sizes != current.sizes

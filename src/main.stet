@@ -7,6 +7,7 @@ import ./audit
 import ./bindings { Bindings }
 import ./loader { imports_of }
 import ./manifest { Manifest }
+import ./plan { bytes_of, comparisons_of }
 import ./rebuilds { MinSaving, without_small_changes }
 import ./replay
 import ./report
@@ -97,6 +98,13 @@ fn run_audit(distribution: Manifest, options: AuditOptions) -> u8 {
       } else {
         shown == given
       }
+  }
+
+  // Whatever is left out, the rest keeps to the budget, and is no slower if today's sizes fit it.
+  claim before report.suggestions(_, shown) {
+    bytes_of(shown.suggested) <= shown.budget
+      and (bytes_of(shown.today) > shown.budget
+        or comparisons_of(shown.suggested) <= comparisons_of(shown.today))
   }
 
   claim if succeeds {
