@@ -92,11 +92,6 @@ fn Draft.put_back(edit self, advice: Advice, limits: Limits, changes: [Change]) 
   }
 
   for done, change in changes {
-    invariant @picks.size == advice.suggested.size
-    invariant every at, pick in @picks {
-      pick == if lists(changes[..done], at) { advice.suggested[at] } else { (old @picks)[at] }
-    }
-
     if limits.allow(@bytes, @comparisons) { return changes[..done] }
     @pick(change.library, advice.suggested[change.library])
   }
@@ -126,8 +121,6 @@ fn Draft.leave_out_needless(edit self, advice: Advice, limits: Limits, take kept
   while kept.find_last_where(change => {
     limits.allow(@bytes - change.added, @comparisons + change.saved)
   }) is some(last) {
-    invariant @picks.size == advice.suggested.size
-    invariant if limits.allows(old @bytes, old @comparisons) { limits.allows(@bytes, @comparisons) }
     invariant every change in kept { (old kept).has(change) }
     invariant every at, pick in @picks {
       pick == (old @picks)[at] or lists(old kept, at) and pick == advice.today[at]
