@@ -10,6 +10,7 @@ Build it with `stet build -o tmp/symaudit`, and try it on the invented distribut
 
     tmp/symaudit audit examples/meadow.txt                   # the whole report
     tmp/symaudit audit examples/meadow.txt --budget 600 --top 3
+    tmp/symaudit audit examples/meadow.txt --min-saving 100  # the changes worth a rebuild
     tmp/symaudit lookups examples/meadow.txt gallery         # each of one program's lookups
     tmp/symaudit bindings examples/meadow.txt libpetal.so.4  # who loads it, and what it binds to
     tmp/symaudit section examples/meadow.txt libpollen.so.2  # one library's layout
@@ -85,6 +86,27 @@ bytes go first to whichever change saves the most comparisons for each, which is
 possible combination. To use a suggestion, put it in that library's `sizes` line. Libraries that
 shrink pay for those that grow, so using only some of the suggestions can go over the budget.
 
+Each change means a rebuild, so `--min-saving N` leaves out those that save fewer than N
+comparisons, and their libraries keep today's sizes. N is a whole number from 0 up, and 0 leaves out
+only the changes that lose comparisons. The rest have the same sizes, figures and order as without
+the option, and no bytes are shared out again. The `suggested` row is for just the changes that are
+listed.
+
+**The budget still holds.** If the changes that are left would go over it, small ones stay in the
+list to pay for them. If today's sizes fit, and paying would leave the programs slower than today,
+enough other small ones stay to make that up. So don't cross out a row that saves fewer than N. With
+`--min-saving 100`, libchirp.so.1 stays, since changing only libpetal.so.4 would take 1,048 bytes:
+
+    Budget: 896 bytes
+                 bytes  comparisons
+      today        896          463
+      suggested    672          232
+
+    Suggested sizes: 2
+      saved  bytes  per byte  library        today                suggested
+          0   -376            libchirp.so.1  words=16 buckets=67  words=1 buckets=3
+        231   +152      1.52  libpetal.so.4  words=1 buckets=1    words=2 buckets=37
+
 Suggestions are fitted to the programs in the manifest, so list all that matter. To leave room for
 those that aren't listed, no library is told to go below its *least sizes*:
 
@@ -141,6 +163,10 @@ library that it loads.
   sizes would change is in the list of changes, with its own bytes and saving.
 - If today's sizes fit the budget, the suggested ones cost no more comparisons. That they save any
   is only tested.
+- All of that holds with `--min-saving N` too. Each library then has the sizes that were chosen
+  without the option, or today's if its change saves fewer than N. All such changes are left out if
+  the rest fit the budget. Otherwise, one stays only if leaving it out too would go over the budget,
+  or cost more comparisons than today's sizes when those fit.
 
 The proofs start from the lists that were read, and stop at the values that are turned into text.
 They don't rule out a panic, or running out of time or memory. What counts as a comparison is
@@ -164,6 +190,8 @@ Only tested:
   buckets with a loader that walks the section's bytes.
 - That searching stays quick, however many names share a bucket or a hash.
 - Which sizes are tried, and the order of the changes.
+- Which small changes `--min-saving` keeps, when there's more than one way to meet the budget, and
+  that it changes nothing in the report before the budget.
 - That bytes go first where they save the most. The choices are compared with a slow model's.
 - The bytes of a section, apart from their number. They match GNU ld's for libraries of 1 to 40,000
   exports, and at other sizes a loader that has only the bytes finds the right names in them.

@@ -22,7 +22,7 @@ pub fn without_small_changes(take advice: Advice, min_saving: MinSaving) -> Advi
     pick == advice.suggested[at] or is_small(advice, at, min_saving) and pick == advice.today[at]
   }
 
-  // What's left never goes over the budget, or slows the programs needlessly.
+  // What's left keeps to the budget, and costs no more than today's sizes if those fit it.
   claim if is_safe(advice, bytes_of(advice.suggested), comparisons_of(advice.suggested)) {
     is_safe(advice, bytes_of(result.suggested), comparisons_of(result.suggested))
   }
