@@ -161,16 +161,18 @@ library that it loads.
 - If you use the suggested sizes, for all of the libraries or just some, the sections have exactly
   the promised lengths and a replay counts exactly the promised comparisons. Every library whose
   sizes would change is in the list of changes, with its own bytes and saving.
-- If today's sizes fit the budget, the suggested ones cost no more comparisons. That they save any
-  is only tested.
-- All of that holds with `--min-saving N` too. Each library then has the sizes that were chosen
-  without the option, or today's if its change saves fewer than N. All such changes are left out if
-  the rest fit the budget. Otherwise, one stays only if leaving it out too would go over the budget,
-  or cost more comparisons than today's sizes when those fit.
+- If today's sizes fit the budget, the suggested ones cost no more comparisons, though they may cost
+  just as many. With a smaller budget they may cost more.
+- All of that holds with `--min-saving N` too. The option only leaves changes out, and never one that
+  saves N or more. It leaves out all the smaller ones if the rest fit the budget.
+- If the rest don't fit, some small changes stay. Leaving out any one of those would go over the
+  budget or, if today's sizes fit, be slower than today. They needn't be the fewest that would do,
+  and the whole list may then save fewer than N.
 
 The proofs start from the lists that were read, and stop at the values that are turned into text.
-They don't rule out a panic, or running out of time or memory. What counts as a comparison is
-defined in src/loader.stet, and the longer proofs are in src/proofs/.
+They don't rule out a panic, running out of time or memory, or a command that refuses good input for
+some other reason. What counts as a comparison is defined in src/loader.stet, and the longer proofs
+are in src/proofs/.
 
 Also checked on every audit: the forecast for today's sizes equals the replay's count.
 
@@ -179,7 +181,8 @@ Only tested:
 - Reading the manifest: that each name, needed library and size ends up where it was listed, and
   that no line is taken for part of the one before. Also which undeclared library is reported.
 - Reading the command line, and passing the audit's result on as the exit code.
-- That a refusal has the right message, exits with 2 and prints nothing else.
+- That good input gets a report, and that a refusal has the right message, exits with 2 and prints
+  nothing else.
 - The text of the reports, and that no finding or change is listed twice. The printed findings,
   suggestions, lookups, bindings and slowest programs are compared with a slow model of the loader,
   and a large distribution is audited again with its suggested sizes.
@@ -192,6 +195,8 @@ Only tested:
 - Which sizes are tried, and the order of the changes.
 - Which small changes `--min-saving` keeps, when there's more than one way to meet the budget, and
   that it changes nothing in the report before the budget.
-- That bytes go first where they save the most. The choices are compared with a slow model's.
-- The bytes of a section, apart from their number. They match GNU ld's for libraries of 1 to 40,000
-  exports, and at other sizes a loader that has only the bytes finds the right names in them.
+- That the suggestions find any savings, and that bytes go first where they save the most. The
+  choices are compared with a slow model's.
+- The bytes of a section, apart from their number. At the default sizes they match GNU ld's for 16
+  libraries of 1 to 40,000 exports, when each bucket's names are listed in ld's order. At other sizes,
+  a loader that has only the bytes finds the right names in them.
