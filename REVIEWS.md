@@ -53,3 +53,53 @@ I saw each of these, and none breaks a rule in README.md or NOTES.md.
    README.md warns of this. An optional last line, such as `end`, would let it be refused.
 5. **One long name makes `lookups` very wide,** since every row is padded to it. One name of 5,000
    bytes among 20,000 imports gives 100 MB of output, from a manifest of 270 KB.
+
+## 2027-01-07, at beb636b
+
+**No bug found.** This review looked where the one above didn't.
+
+### What I tried
+
+- glibc's own loader, on 500 random sets of linked libraries with cycles of needs and equal hashes.
+  The order, all 6,389 bindings and the number of libraries searched agreed with `lookups`.
+- `section --raw` put into 150 real libraries, at 1 to 2^20 words and 1 to 65,537 buckets. glibc
+  found every export in them, and none of the other names that I asked for.
+- 3,000 random manifests, in 20,235 audits, against a separate model that also chooses sizes. The
+  suggested totals agreed, and so did the slowest programs and names at four values of `--top`, and
+  every count and note in `lookups`. The changes were in the right order, and each one saved
+  comparisons or bytes. The worst suggestion cost 217 comparisons where the best would cost 198.
+- Raising the budget 4 bytes at a time on 1,067 manifests, which never gave more comparisons.
+- Using the advice and auditing again, on 3,000 manifests. Each got the promised figures, and none
+  had any advice left after two rounds.
+- Input that stalls for five minutes, output that's unread for as long, a named pipe, non-blocking
+  pipes, closed streams, one core, and a file name that isn't UTF-8. Programs and libraries named
+  `-h`, `-x`, `-`, `@f` or `help`.
+- A manifest of 4.6 GB, a million programs, 2 million names on one line, 30 copies of one library in
+  3,000 orders, and ten million lookups that all miss. The slowest run took 13 s, for ten million
+  lookups by programs that each load 400 libraries.
+- All the cases in examples.jsonl and ticket.jsonl.
+
+### For the owner to decide
+
+I saw each of these. The first two follow from NOTES.md's rules that names are compared byte for
+byte and have no versions, but they let an audit pass that a user would expect to fail.
+
+1. **An invisible character in an export can hide a finding.** This manifest exits with 1, since a
+   hides b's `open`. Put a no-break space between a's two names, or a zero-width space after its
+   `open`, and it looks the same but exits with 0. Should such names be refused, as those with
+   control characters are?
+
+       library a
+         exports open close
+       library b
+         exports open close
+       program p
+         needs a b
+         imports open
+
+2. **So can a version on an export,** which is how `nm -D` prints it. If prof exports `malloc`, c
+   exports `malloc@@V1`, and a program needs both and imports `malloc`, the audit finds nothing.
+   With the versions left on the imports too, `malloc@V1` is called missing. Should README.md say to
+   strip them?
+3. **A library with no exports differs from GNU ld's by one byte.** `section --raw` gives it a shift
+   of 6, and ld gives it 0. Its filter rejects every name either way, so no lookup changes.
