@@ -870,6 +870,16 @@ test "needing an undeclared library is a mistake, even in a library that nothing
   })
 }
 
+test "an export with a version is refused, and so can't hide a finding" with scenarios {
+  input = "library prof\n  exports malloc\nlibrary c\n  exports malloc@@V1\n"
+    + "program p\n  needs prof c\n  imports malloc\n"
+  with_tool(() => {
+    command = each("audit -", "lookups - p", "bindings - c", "section - prof")
+    expect run_command(command, input: input)
+      == refusal("line 4: malloc@@V1 has a version, so list only what's before the @")
+  })
+}
+
 test "a manifest whose lines end with CR alone is refused" with scenarios {
   with_tool(() => {
     expect run_command("audit -", input: meadow.utf8_lossy().replace("\n", "\r"))
