@@ -48,8 +48,12 @@ pub type Manifest {
 
 // The names all come from one table, so they compare as their spellings do, and none is repeated.
 pub spec fn is_name_list(names: Names, listed: [Name]) -> Bool {
-  has_no_repeats(listed) and every name in listed { names.has(name) }
+  has_no_repeats(listed)
+    and every name in listed { names.has(name) and is_symbol(names.spelling(name)) }
 }
+
+// A version would make one symbol look like several.
+spec fn is_symbol(spelling: Str) -> Bool { not spelling.has('@') }
 
 pub spec fn is_order(order: [Size], libraries: Int) -> Bool {
   order.all_distinct(library => library) and every library in order { library < libraries }
