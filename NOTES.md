@@ -31,6 +31,7 @@
 12. `bindings`, `lookups` and `audit` never disagree about a binding.
 13. If I make exactly the changes that are listed, I get the bytes and comparisons in the
     `suggested` row, with `--min-saving` or without it.
+14. No command accepts an export or import with a version.
 
 ## Other rules
 
@@ -49,7 +50,7 @@
 - A manifest is UTF-8. Names are compared byte for byte, and can't hold a control character.
 - A line ends with LF or CR LF. Any other line break in the middle of a line, such as a CR by
   itself, is a mistake in the manifest, even in a comment.
-- Symbols have no versions, none is weak, and a program exports nothing.
+- No symbol is weak, and a program exports nothing.
 - Each program starts once, and looks up all of its own and its libraries' imports then. No lookup
   is cached. A library that no program loads makes no lookups, and so has no findings.
 - One line of findings stands for all the programs in which a library's import is missing, or binds

@@ -47,6 +47,9 @@ manifest, check that script's exit code too.
 - `exports`, `needs` and `imports` may each take many lines.
 - `sizes` is optional, and without it a library has the sizes that GNU ld would give it. `words`
   counts the filter's 64-bit words, and is a power of two up to 2^20. `buckets` is up to 2^24.
+- Strip the versions from exports and imports, so that `malloc@@V1` from `nm -D` is `malloc`. One
+  that holds `@` is refused, though the name of a library or a program may hold it. The audit can't
+  tell versions apart, so it treats all the versions of a symbol as one name.
 - A manifest named `-` is read from standard input.
 
 A program's *order* begins with its own needs. Then each library in it, from the front, adds at the

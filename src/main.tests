@@ -880,6 +880,15 @@ test "an export with a version is refused, and so can't hide a finding" with sce
   })
 }
 
+test "an import with a version is refused, though nothing loads its library" with scenarios {
+  input =
+    "library z\n  needs c\n  imports free malloc@V1\nlibrary c\n  exports malloc\u{200b} free\n"
+  with_tool(() => {
+    expect run_command("bindings - z", input: input)
+      == refusal("line 3: malloc@V1 has a version, so list only what's before the @")
+  })
+}
+
 test "a manifest whose lines end with CR alone is refused" with scenarios {
   with_tool(() => {
     expect run_command("audit -", input: meadow.utf8_lossy().replace("\n", "\r"))

@@ -68,6 +68,7 @@ pub type Problem =
   | not_utf8
   | bad_line_ending
   | control_character
+  | versioned(Text)
   | unknown_keyword(Text)
   | needs_one_name(Text)
   | declared_twice(Text)
@@ -86,6 +87,7 @@ pub BadLine is Shown {
       :not_utf8 => "it isn't UTF-8"
       :bad_line_ending => "lines have to end with LF or CR LF"
       :control_character => "a name has a control character"
+      :versioned(name) => "{name} has a version, so list only what's before the @"
       :unknown_keyword(word) =>
         "expected library, exports, sizes, program, needs or imports, but found {word}"
       :needs_one_name(keyword) => "{keyword} takes exactly one name"
@@ -160,6 +162,10 @@ type Parser {
   claim every _, draft in @libraries { is_name_list(@names, draft.exports) }
   claim every _, draft in @libraries { is_name_list(@names, draft.uses.imports) }
   claim every _, draft in @programs { is_name_list(@names, draft.imports) }
+  claim @last_listed.size <= @names.count()
+  claim every name: Name {
+    if @names.has(name) and name.id < @last_listed.size { is_symbol(@names.spelling(name)) }
+  }
   claim every name in @listed_in_block(:exports) { @is_marked(:exports, name) }
   claim every name in @listed_in_block(:imports) { @is_marked(:imports, name) }
 
@@ -244,6 +250,7 @@ fn Parser.new_in_block(edit self, listing: Listing, words: [Str]) -> List<Name> 
     name = @names.intern(word) else fail Problem.too_many_names
     if name.id == @last_listed.size {
       check_printable(word)
+      if word.has('@') { fail Problem.versioned(word) }
       @last_listed.push([-1, -1])
     }
 

@@ -148,6 +148,17 @@ test complaint {
   "library a\nneeds b\nlibrary"            => "line 3: library takes exactly one name"
 }
 
+// Only a symbol can have a version, and the first mistake is the one that's reported.
+test complaint {
+  "library a\nexports x y@@V1 z@V2"   => "line 2: y@@V1 has a version, so list only what's before the @"
+  "library a\nimports x@"             => "line 2: x@ has a version, so list only what's before the @"
+  "program a@1\nimports a@1"          => "line 2: a@1 has a version, so list only what's before the @"
+  "program a\nneeds b\nimports @"     => "line 3: @ has a version, so list only what's before the @"
+  "library a\nexports x@V1\u{0}"      => "line 2: a name has a control character"
+  "library a@1\nprogram @\nneeds a@1" => "none"
+  "library a\nexports x # was x@@V1"  => "none"
+}
+
 // Unicode ends a line at any of these, as well as at LF.
 const other_line_breaks: List<Text> = ["\r", "\u{b}", "\u{c}", "\u{85}", "\u{2028}", "\u{2029}"]
 
