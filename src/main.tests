@@ -889,6 +889,16 @@ test "an import with a version is refused, though nothing loads its library" wit
   })
 }
 
+test "a no-break space between two exports is refused, and so can't hide a finding" with scenarios {
+  input = "library a\n  exports open\u{a0}close\nlibrary b\n  exports open close\n"
+    + "program p\n  needs a b\n  imports open\n"
+  with_tool(() => {
+    command = each("audit -", "lookups - p", "bindings - b", "section - b")
+    expect run_command(command, input: input)
+      == refusal("line 2: a name has an invisible character, U+00A0")
+  })
+}
+
 test "a manifest whose lines end with CR alone is refused" with scenarios {
   with_tool(() => {
     expect run_command("audit -", input: meadow.utf8_lossy().replace("\n", "\r"))
