@@ -39,6 +39,8 @@ pub type Manifest {
   pub readonly libraries: List<Library>,
   pub readonly programs: List<Program>,
 }
+  claim every library in @libraries { is_visible(library.name) }
+  claim every program in @programs { is_visible(program.name) }
   claim every library in @libraries { is_name_list(@names, library.exports) }
   claim every library in @libraries { is_name_list(@names, library.imports) }
   claim every program in @programs { is_name_list(@names, program.imports) }
@@ -53,7 +55,16 @@ pub spec fn is_name_list(names: Names, listed: [Name]) -> Bool {
 }
 
 // A version would make one symbol look like several.
-spec fn is_symbol(spelling: Str) -> Bool { not spelling.has('@') }
+spec fn is_symbol(spelling: Str) -> Bool { is_visible(spelling) and not spelling.has('@') }
+
+spec fn is_visible(name: Str) -> Bool {
+  every char in name.chars { not is_invisible(char) }
+}
+
+// A reader would take one of these for the gap between two names, or wouldn't see it at all.
+fn is_invisible(char: Char) -> Bool {
+  char.is_space() or char is '\u{ad}' | '\u{200b}'..='\u{200d}' | '\u{2060}' | '\u{feff}'
+}
 
 pub spec fn is_order(order: [Size], libraries: Int) -> Bool {
   order.all_distinct(library => library) and every library in order { library < libraries }

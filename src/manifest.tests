@@ -159,6 +159,27 @@ test complaint {
   "library a\nexports x # was x@@V1"  => "none"
 }
 
+// Unicode's spaces, apart from those in ASCII and those that end a line, and then the characters
+// that have no width.
+const invisible_codes: List<Text> = [
+  "00A0", "1680", "2000", "2001", "2002", "2003", "2004", "2005", "2006", "2007", "2008", "2009",
+  "200A", "202F", "205F", "3000", "00AD", "200B", "200C", "200D", "2060", "FEFF",
+]
+
+test "an invisible character is refused in every kind of name, and in any part of it" {
+  code = invisible_codes[each(0..invisible_codes.size)]
+  char = Char.of(u32(code.parse_digits(16) else panic("it's hex"))) else panic("it's a character")
+  for block in ["library", "program"] {
+    for start in ["library", "program", "exports x", "imports x", "needs a"] {
+      if block == "program" and start == "exports x" { continue }
+      for name in ["{char}", "{char}b", "b{char}", "é{char}b", "{char}#"] {
+        expect complaint("{block} a\n{start} {name}\n")
+          == "line 2: a name has an invisible character, U+{code}"
+      }
+    }
+  }
+}
+
 // Unicode ends a line at any of these, as well as at LF.
 const other_line_breaks: List<Text> = ["\r", "\u{b}", "\u{c}", "\u{85}", "\u{2028}", "\u{2029}"]
 
