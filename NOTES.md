@@ -31,7 +31,8 @@
 12. `bindings`, `lookups` and `audit` never disagree about a binding.
 13. If I make exactly the changes that are listed, I get the bytes and comparisons in the
     `suggested` row, with `--min-saving` or without it.
-14. No command accepts an export or import with a version.
+14. No command accepts an export or import with a version, or any name with one of the invisible
+    characters that README.md lists.
 
 ## Other rules
 
@@ -47,7 +48,11 @@
   program twice.
 - Of several needs of undeclared libraries, the earliest is reported. Any other mistake in a line is
   reported ahead of them all.
-- A manifest is UTF-8. Names are compared byte for byte, and can't hold a control character.
+- A manifest is UTF-8, and may begin with a byte order mark. A comment may hold `@` and invisible
+  characters.
+- The first bad name in a line is reported. Within it, a control character comes first, then the
+  first invisible one, then a version. A name under `needs` is checked as a library's own is, so a
+  bad one is a mistake in its line, and not a need of an undeclared library.
 - A line ends with LF or CR LF. Any other line break in the middle of a line, such as a CR by
   itself, is a mistake in the manifest, even in a comment.
 - No symbol is weak, and a program exports nothing.

@@ -50,6 +50,9 @@ manifest, check that script's exit code too.
 - Strip the versions from exports and imports, so that `malloc@@V1` from `nm -D` is `malloc`. One
   that holds `@` is refused, though the name of a library or a program may hold it. The audit can't
   tell versions apart, so it treats all the versions of a symbol as one name.
+- No name may hold a control character or an invisible one: any Unicode space, U+00AD, U+200B to
+  U+200D, U+2060 or U+FEFF. Names are compared byte for byte, so those that merely look alike still
+  differ, such as `open` with a Latin o and with a Cyrillic one.
 - A manifest named `-` is read from standard input.
 
 A program's *order* begins with its own needs. Then each library in it, from the front, adds at the

@@ -899,6 +899,25 @@ test "a no-break space between two exports is refused, and so can't hide a findi
   })
 }
 
+test "a comment may hold anything that's invisible, and a library's or program's name an @"
+    with scenarios {
+  input = "\u{feff}# From ann@example, a\u{a0}note\u{200b}\n"
+    + "library ssl@3\n  exports café open # was open@@V1\n"
+    + "program getty@\n  needs ssl@3\n  imports open café\n"
+  with_tool(() => {
+    stdout = """
+      getty@: 2 lookups, 7 comparisons
+      Order: ssl@3
+
+        comparisons  filters  hashes  names  name  binds to  notes
+                  4        1       2      1  open  ssl@3
+                  3        1       1      1  café  ssl@3
+
+      """
+    expect run_command("lookups - getty@", input: input) == CommandResult { stdout }
+  })
+}
+
 test "a manifest whose lines end with CR alone is refused" with scenarios {
   with_tool(() => {
     expect run_command("audit -", input: meadow.utf8_lossy().replace("\n", "\r"))

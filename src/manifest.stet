@@ -79,6 +79,7 @@ pub type Problem =
   | not_utf8
   | bad_line_ending
   | control_character
+  | invisible_character(Char)
   | versioned(Text)
   | unknown_keyword(Text)
   | needs_one_name(Text)
@@ -98,6 +99,8 @@ pub BadLine is Shown {
       :not_utf8 => "it isn't UTF-8"
       :bad_line_ending => "lines have to end with LF or CR LF"
       :control_character => "a name has a control character"
+      :invisible_character(char) =>
+        "a name has an invisible character, U+{Int(char).hex(4).upper_ascii()}"
       :versioned(name) => "{name} has a version, so list only what's before the @"
       :unknown_keyword(word) =>
         "expected library, exports, sizes, program, needs or imports, but found {word}"
@@ -170,6 +173,8 @@ type Parser {
   // For each name and each Listing, the `block_line` of the last block that had it there.
   last_listed: List<[Int; 2]> = [],
 }
+  claim every name, _ in @libraries { is_visible(name) }
+  claim every name, _ in @programs { is_visible(name) }
   claim every _, draft in @libraries { is_name_list(@names, draft.exports) }
   claim every _, draft in @libraries { is_name_list(@names, draft.uses.imports) }
   claim every _, draft in @programs { is_name_list(@names, draft.imports) }
@@ -202,7 +207,7 @@ fn Parser.read_line(edit self, number: Int, keyword: Str, words: [Str]) fails Pr
   match keyword {
     "library" | "program" => {
       [name] = words else fail Problem.needs_one_name(keyword)
-      check_printable(name)
+      check_name(name)
       @block = if keyword == "library" { :library } else { :program }
       (@block_name, @block_line) = (name, number)
       is_new = if @block is :library {
@@ -222,7 +227,10 @@ fn Parser.read_line(edit self, number: Int, keyword: Str, words: [Str]) fails Pr
       if library.sizes is not none { fail Problem.sizes_twice }
       library.sizes = parse_sizes(words)
     }
-    "needs" => @uses(keyword).needs.append(words.map(library => Need { library, line: number }))
+    "needs" => {
+      for name in words { check_name(name) }
+      @uses(keyword).needs.append(words.map(library => Need { library, line: number }))
+    }
     "imports" => {
       listed = @new_in_block(:imports, words)
       @uses(keyword).imports.extend(listed)
@@ -260,7 +268,7 @@ fn Parser.new_in_block(edit self, listing: Listing, words: [Str]) -> List<Name> 
 
     name = @names.intern(word) else fail Problem.too_many_names
     if name.id == @last_listed.size {
-      check_printable(word)
+      check_name(word)
       if word.has('@') { fail Problem.versioned(word) }
       @last_listed.push([-1, -1])
     }
@@ -345,9 +353,17 @@ fn parse_sizes(words: [Str]) -> Sizes fails Problem {
   Sizes { order, buckets: BucketCount.of(bucket_count) else fail Problem.bad_buckets }
 }
 
-// Reports print names as they are, so none may hold anything that would control a terminal.
-fn check_printable(name: Str) fails Problem {
+fn check_name(name: Str) fails Problem {
+  claim if succeeds { is_visible(name) }
+
+  // Reports print names as they are, so none may hold anything that would control a terminal.
   for char in name.chars {
     if char.is_unsafe_to_print() { fail Problem.control_character }
+  }
+
+  for char in name.chars {
+    invariant is_visible(name) == is_visible(_rest)
+
+    if is_invisible(char) { fail Problem.invisible_character(char) }
   }
 }

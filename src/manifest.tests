@@ -180,6 +180,28 @@ test "an invisible character is refused in every kind of name, and in any part o
   }
 }
 
+test "no other character counts as invisible" {
+  var found = List<Text>()
+  for code in 0..=0x10_ffff {
+    if Char.of(u32(code)) is some(char) and is_invisible(char) {
+      if char != ' ' and not char.is_unsafe_to_print() { found.push(code.hex(4).upper_ascii()) }
+    }
+  }
+
+  expect found == invisible_codes.sorted()
+}
+
+// Within a name, a control character comes first, then the first invisible one, then a version.
+test complaint {
+  "library a\nexports x@\u{a0}\u{0}"     => "line 2: a name has a control character"
+  "library a\nneeds b\u{a0}\u{0}"        => "line 2: a name has a control character"
+  "library a\nneeds b\u{0}"              => "line 2: a name has a control character"
+  "library a\nexports x@\u{200b}\u{a0}"  => "line 2: a name has an invisible character, U+200B"
+  "library a\nexports x@ y\u{a0}"        => "line 2: x@ has a version, so list only what's before the @"
+  "library a\nneeds b\nneeds c\u{ad}\nx" => "line 3: a name has an invisible character, U+00AD"
+  "\u{feff}library a # b\u{a0}c\u{feff}" => "none"
+}
+
 // Unicode ends a line at any of these, as well as at LF.
 const other_line_breaks: List<Text> = ["\r", "\u{b}", "\u{c}", "\u{85}", "\u{2028}", "\u{2029}"]
 
