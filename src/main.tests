@@ -467,6 +467,95 @@ test "--min-saving keeps a small change that pays for a large one" with scenario
   })
 }
 
+test "--min-saving lists nothing if paying for a change would undo its saving" with scenarios {
+  input = """
+    library l0
+      exports a0 a1 a2 a3
+      sizes words=1 buckets=5
+    library l1
+      exports b0 b1
+      sizes words=1 buckets=1
+    program p
+      needs l0 l1
+      imports a0 a2 a3 b0 b1
+    """
+  with_tool(() => {
+    stdout = """
+      2 libraries, 1 program, 5 lookups, 18 comparisons
+
+      Slowest programs: 1
+        comparisons  filters  hashes  names  lookups  program
+                 18        7       6      5        5  p
+
+      Slowest names: 1 of 5
+        comparisons  lookups  name
+                  5        1  b1
+
+      Missing names: none
+
+      Hidden definitions: none
+
+      Budget: 96 bytes
+                   bytes  comparisons
+        today         96           18
+        suggested     96           18
+
+      Suggested sizes: none
+
+      """
+    expect run_command("audit - --top 1 --min-saving 1", input: input) == CommandResult { stdout }
+  })
+}
+
+test "if the list would save too little, just the large changes that add no bytes stay"
+    with scenarios {
+  input = """
+    library liba
+      exports kill fill write play
+      sizes words=2 buckets=1
+    library libb
+      exports lock mix pan exec
+      sizes words=1 buckets=1
+    library libc
+      exports send sum
+      sizes words=1 buckets=1
+    library libf
+      exports map stat hash draw
+      sizes words=1 buckets=7
+    program app
+      needs liba libb libc libf
+      imports kill fill write play lock mix pan exec send sum map stat hash draw
+    """
+  with_tool(() => {
+    stdout = """
+      4 libraries, 1 program, 14 lookups, 75 comparisons
+
+      Slowest programs: 1
+        comparisons  filters  hashes  names  lookups  program
+                 75       34      27     14       14  app
+
+      Slowest names: 1 of 14
+        comparisons  lookups  name
+                  7        1  exec
+
+      Missing names: none
+
+      Hidden definitions: none
+
+      Budget: 200 bytes
+                   bytes  comparisons
+        today        200           75
+        suggested    200           70
+
+      Suggested sizes: 1
+        saved  bytes  per byte  library  today              suggested
+            5      0            liba     words=2 buckets=1  words=1 buckets=3
+
+      """
+    expect run_command("audit - --top 1 --min-saving 5", input: input) == CommandResult { stdout }
+  })
+}
+
 test "--min-saving leaves nothing out at the least budget, and doesn't change a refusal"
     with scenarios {
   with_tool(() => {
