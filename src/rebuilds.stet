@@ -27,6 +27,12 @@ pub fn without_small_changes(take advice: Advice, min_saving: MinSaving) -> Advi
     is_safe(advice, bytes_of(result.suggested), comparisons_of(result.suggested))
   }
 
+  // If doing nothing would keep the budget, any rebuilds are worth it when taken together.
+  claim if bytes_of(advice.today) <= advice.budget {
+    result.suggested == advice.today
+      or comparisons_of(advice.today) - comparisons_of(result.suggested) >= min_saving
+  }
+
   // Every small change is left out if the others fit the budget.
   claim if bytes_of(only_large(advice, min_saving)) <= advice.budget {
     result.suggested == only_large(advice, min_saving)

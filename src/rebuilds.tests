@@ -91,3 +91,21 @@ test "at every budget, a small change stays only if a rule needs it" (seed: u64)
     }
   }
 }
+
+// The numbers are close together, so that changes often tie or cancel each other out.
+fn close_pairs(seed: u64) -> List<(Int, Int)> {
+  var rng = random.new(seed)
+  List.filled_by(2 + rng.below(5), _ => (rng.below(7) - 4, rng.below(7) - 2))
+}
+
+test "if today's sizes fit, the list is empty or saves the least that's asked for" (seed: u64) {
+  pairs = close_pairs(seed)
+  all = List.filled_by(pairs.size, at => Int(at))
+  for min_saving in 0..=5 {
+    for room in 0..=4 {
+      if not keeps_the_rules(pairs, all, room) { continue }
+      stay = staying(pairs, room, min_saving)
+      expect stay.is_empty() or stay.sum(at => pairs[at].1) >= min_saving
+    }
+  }
+}
