@@ -33,6 +33,8 @@
     `suggested` row, with `--min-saving` or without it.
 14. No command accepts an export or import with a version, or any name with one of the invisible
     characters that README.md lists.
+15. If today's sizes fit the budget, the list for `--min-saving N` is empty or saves at least N in
+    all.
 
 ## Other rules
 
@@ -76,12 +78,10 @@
 - `audit` reports a mistake in a line ahead of a lack of programs, and that ahead of a budget that's
   too small. A program that needs and imports nothing still counts as a program.
 - `--top` cuts only the lists of slowest programs and names, and never the findings or the changes.
-- `--min-saving N` only leaves changes out, after the sizes are chosen, and never one that saves N
-  or more. It leaves out all the others if the sections then fit the budget.
-- If they don't, small changes are put back until rules 3 and 7 hold. First come those that free
-  bytes and lose no comparisons, most bytes first. Then those that lose some, fewest for each byte
-  first, and last the rest, largest saving first. Ties are in the report's order. Then any that the
-  rules can do without is left out again, latest first. That needn't give the fewest changes.
+- If the changes that save N or more don't fit the budget, small ones that free bytes are put back
+  until they do. First come those that lose no comparisons, most bytes first, and then those that
+  lose some, fewest for each byte first. Ties are in the report's order. Then any that the budget can
+  do without is left out again, latest first. That needn't give the fewest changes.
 - An N of 2^63 or more is refused as out of range.
 - Changes that add no bytes and lose no comparisons are listed first, then those that add bytes, best
   rate first, and last those that give up comparisons.

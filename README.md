@@ -99,8 +99,7 @@ the option, and no bytes are shared out again. The `suggested` row is for just t
 listed.
 
 **The budget still holds.** If the changes that are left would go over it, small ones stay in the
-list to pay for them. If today's sizes fit, and paying would leave the programs slower than today,
-enough other small ones stay to make that up. So don't cross out a row that saves fewer than N. With
+list to pay for them. So don't cross out a row that saves fewer than N. With
 `--min-saving 100`, libchirp.so.1 stays, since changing only libpetal.so.4 would take 1,048 bytes:
 
     Budget: 896 bytes
@@ -112,6 +111,10 @@ enough other small ones stay to make that up. So don't cross out a row that save
       saved  bytes  per byte  library        today                suggested
           0   -376            libchirp.so.1  words=16 buckets=67  words=1 buckets=3
         231   +152      1.52  libpetal.so.4  words=1 buckets=1    words=2 buckets=37
+
+Paying can eat the saving. If today's sizes fit the budget, and the list would save fewer than N in
+all, it has just the changes that save N or more and add no bytes. There may be none. That's the only
+time that a change which saves N or more is left out.
 
 Suggestions are fitted to the programs in the manifest, so list all that matter. To leave room for
 those that aren't listed, no library is told to go below its *least sizes*:

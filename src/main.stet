@@ -25,8 +25,8 @@ type Command =
 data AuditOptions {
   budget: Size?,   // bytes for all the sections together, in place of what they take today
   top: Size = 10,  // how many of the slowest programs and names to list
-  // leave out changes that save fewer than N comparisons, unless that would go over the budget
-  // or be slower than today
+  // leave out changes that save fewer than N comparisons, unless that would go over the budget,
+  // and those that can't be paid for with N still saved in all
   min_saving: MinSaving?,
 }
 

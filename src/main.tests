@@ -1181,6 +1181,11 @@ test "--min-saving only takes rows out of the list, and what's left keeps its pr
         expect listed == large
       } else {
         expect listed == all.filter(row => large.has(row) or listed.has(row))
+          or world.bytes() <= budget and listed == large.filter(row => column(row, 1) <= 0)
+      }
+
+      if world.bytes() <= budget {
+        expect listed.is_empty() or listed.sum(row => column(row, 0)) >= least
       }
     }
   })

@@ -56,12 +56,17 @@ test "a change that loses comparisons stays only if the others can't free enough
   expect staying(pairs, 8, 10) == [0, 3]
 }
 
-test "paying for a large change never leaves the programs slower than today" {
-  expect staying([(8, 10), (-40, -10), (8, 8), (8, 9)], 0, 10) == [0, 1]
-  expect staying([(8, 10), (-40, -11), (8, 8), (8, 9)], 0, 10) == [0, 1, 3]
-  expect staying([(8, 10), (-40, -20), (8, 8), (8, 9)], 0, 10) == [0, 1, 2, 3]
+test "a large change goes if paying for it would leave too little saved" {
+  expect staying([(8, 20), (-40, -10), (8, 8), (8, 9)], 0, 10) == [0, 1]
+  expect staying([(8, 20), (-40, -11), (8, 8), (8, 9)], 0, 10) == []
+  expect staying([(8, 10), (-40, -10), (8, 8), (8, 9)], 0, 10) == []
+  expect staying([(8, 10), (-40, -11), (8, 8), (8, 9)], 0, 10) == []
+  expect staying([(8, 10), (-40, -20), (8, 8), (8, 9)], 0, 10) == []
 
-  // Unless today's sizes don't fit.
+  // Those that add no bytes stay, and no others, even if there's room for them.
+  expect staying([(0, 10), (-4, 10), (4, 10), (8, 10), (-40, -31)], 4, 10) == [0, 1]
+
+  // None goes if today's sizes don't fit.
   expect staying([(8, 10), (-40, -20), (8, 8), (8, 9)], -1, 10) == [0, 1]
 }
 
@@ -73,7 +78,7 @@ fn keeps_the_rules(pairs: [(Int, Int)], libraries: [Int], room: Int) -> Bool {
   libraries.sum(at => pairs[at].0) <= room and (room < 0 or libraries.sum(at => pairs[at].1) >= 0)
 }
 
-test "at every budget, a small change stays only if a rule needs it" (seed: u64) {
+test "at every budget, a small change stays only if the budget needs it" (seed: u64) {
   var rng = random.new(seed)
   pairs = List.filled_by(7, _ => (rng.below(17) - 8, rng.below(21) - 10))
   all = List.filled_by(pairs.size, at => Int(at))
@@ -86,8 +91,9 @@ test "at every budget, a small change stays only if a rule needs it" (seed: u64)
     expect keeps_the_rules(pairs, stay, room)
     if keeps_the_rules(pairs, large, room) { expect stay == large }
     expect large.all(at => stay.has(at))
+      or room >= 0 and stay == large.filter(at => pairs[at].0 <= 0)
     for at in stay {
-      expect large.has(at) or not keeps_the_rules(pairs, stay.filter(other => other != at), room)
+      expect large.has(at) or stay.sum(other => pairs[other].0) - pairs[at].0 > room
     }
   }
 }
