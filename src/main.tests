@@ -467,6 +467,108 @@ test "--min-saving keeps a small change that pays for a large one" with scenario
   })
 }
 
+test "--min-saving keeps the fewest small changes" with scenarios {
+  input = """
+    library liba
+      exports a0
+      sizes words=1 buckets=2
+    library libb
+      exports b0
+      sizes words=1 buckets=3
+    library libc
+      exports c0 c1 c2 c3 c4
+      sizes words=1 buckets=1
+    library libd
+      exports d0 d1 d2 d3
+      sizes words=1 buckets=1
+    library libe
+      exports e0
+      sizes words=1 buckets=2
+    library libf
+      exports f0 f1 f2 f3 f4 f5 f6 f7 f8
+      sizes words=1 buckets=11
+    program app
+      needs liba libb libc libd libe libf
+      imports c0 c1 c2 c3 c4 d0 d1 d2 d3 f0 f2 f4 f5 f6 f7
+    """
+  with_tool(() => {
+    stdout = """
+      6 libraries, 1 program, 15 lookups, 116 comparisons
+
+      Slowest programs: 1
+        comparisons  filters  hashes  names  lookups  program
+                116       67      31     18       15  app
+
+      Slowest names: 1 of 15
+        comparisons  lookups  name
+                  9        1  c3
+
+      Missing names: none
+
+      Hidden definitions: none
+
+      Budget: 308 bytes
+                   bytes  comparisons
+        today        308          116
+        suggested    308          105
+
+      Suggested sizes: 2
+        saved  bytes  per byte  library  today               suggested
+           12    +16      0.75  libc     words=1 buckets=1   words=1 buckets=5
+           -1    -16            libf     words=1 buckets=11  words=1 buckets=7
+
+      """
+    expect run_command("audit - --top 1 --min-saving 10", input: input) == CommandResult { stdout }
+  })
+}
+
+test "the last small change that the budget needs is the one that saves the most" with scenarios {
+  input = """
+    library liba
+      exports a0 a1
+      sizes words=1 buckets=4
+    library libb
+      exports b0 b1 b2
+      sizes words=2 buckets=2
+    library libc
+      exports c0 c1 c2
+      sizes words=1 buckets=3
+    program app
+      needs liba libb libc
+      imports b0 b1 b2
+    """
+  with_tool(() => {
+    stdout = """
+      3 libraries, 1 program, 3 lookups, 13 comparisons
+
+      Slowest programs: 1
+        comparisons  filters  hashes  names  lookups  program
+                 13        6       4      3        3  app
+
+      Slowest names: 1 of 3
+        comparisons  lookups  name
+                  5        1  b2
+
+      Missing names: none
+
+      Hidden definitions: none
+
+      Budget: 132 bytes
+                   bytes  comparisons
+        today        148           13
+        suggested    132           12
+
+      Suggested sizes: 2
+        saved  bytes  per byte  library  today              suggested
+            1     -4            libb     words=2 buckets=2  words=1 buckets=3
+            0    -12            liba     words=1 buckets=4  words=1 buckets=1
+
+      """
+    expect run_command("audit - --budget 132 --top 1 --min-saving 50", input: input)
+      == CommandResult { stdout }
+  })
+}
+
 test "--min-saving lists nothing if paying for a change would undo its saving" with scenarios {
   input = """
     library l0
