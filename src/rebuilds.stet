@@ -51,6 +51,14 @@ pub fn without_small_changes(take advice: Advice, min_saving: MinSaving) -> Advi
     }
   }
 
+  // Nor could fewer small changes pay for the same large ones.
+  claim every other: List<Choice> {
+    if has_same_large(advice, min_saving, other, result.suggested)
+        and bytes_of(other) <= advice.budget {
+      rebuild_count(advice.today, other) >= rebuild_count(advice.today, result.suggested)
+    }
+  }
+
   large = advice.changes().filter(change => change.saved >= min_saving)
   var draft = Draft(advice, large)
   kept = draft.put_back(advice, small_changes(advice, min_saving))
@@ -130,6 +138,21 @@ spec fn is_small(advice: Advice, library: Int, min_saving: Int) -> Bool {
     and advice.suggested.get(library) is some(new)
     and new.sizes != current.sizes
     and current.comparisons - new.comparisons < min_saving
+}
+
+// `other` makes the same large changes as `picks`, and any of the small ones.
+spec fn has_same_large(advice: Advice, min_saving: Int, other: [Choice], picks: [Choice]) -> Bool {
+  other.size == picks.size and every at, pick in other {
+    if is_small(advice, at, min_saving) {
+      pick == advice.today[at] or pick == advice.suggested[at]
+    } else {
+      pick == picks[at]
+    }
+  }
+}
+
+spec fn rebuild_count(today: [Choice], picks: [Choice]) -> Int {
+  range_list(0, min(today.size, picks.size)).count(at => picks[at] != today[at])
 }
 
 spec fn lists(changes: [Change], library: Int) -> Bool {

@@ -115,3 +115,21 @@ test "if today's sizes fit, the list is empty or saves the least that's asked fo
     }
   }
 }
+
+test "no shorter list with the same large changes fits the budget" (seed: u64) {
+  pairs = close_pairs(seed)
+  all = List.filled_by(pairs.size, at => Int(at))
+  subsets = List.filled_by(1 << pairs.size, bits => all.filter(at => (bits >> at) & 1 == 1))
+  for min_saving in 0..=5 {
+    for room in pairs.sum(pair => pair.0)..=4 {
+      stay = staying(pairs, room, min_saving)
+      large = stay.filter(at => pairs[at].1 >= min_saving)
+      for other in subsets {
+        if other.size < stay.size and large.all(at => other.has(at)) {
+          expect other.sum(at => pairs[at].0) > room
+            or other.any(at => pairs[at].1 >= min_saving and not large.has(at))
+        }
+      }
+    }
+  }
+}
