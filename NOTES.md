@@ -2,13 +2,7 @@
 
 ## Open questions
 
-1. **Should `--min-saving` be allowed to go over the budget?** The ticket leaves out every change
-   that saves fewer than N. But libraries that shrink pay for those that grow, and they seldom save
-   much. `audit examples/meadow.txt --min-saving 100` would be left with one change, and 1,048 bytes
-   against a budget of 896. That breaks rule 3, which the ticket doesn't name, so the rule wins: on
-   just those inputs, the small changes that rules 3 and 7 need stay in the list. This is common
-   without `--budget`. The other ways are to go over the budget and say so, or to leave out large
-   changes too until the rest fit, which can't meet a budget that's below today's bytes.
+None.
 
 ## Rules that must always hold
 
@@ -35,6 +29,8 @@
     characters that README.md lists.
 15. If today's sizes fit the budget, the list for `--min-saving N` is empty or saves at least N in
     all.
+16. With `--min-saving N`, the listed changes keep the budget, and fewer small ones couldn't pay for
+    the large ones that are listed.
 
 ## Other rules
 
@@ -78,10 +74,6 @@
 - `audit` reports a mistake in a line ahead of a lack of programs, and that ahead of a budget that's
   too small. A program that needs and imports nothing still counts as a program.
 - `--top` cuts only the lists of slowest programs and names, and never the findings or the changes.
-- If the changes that save N or more don't fit the budget, small ones that free bytes are put back
-  until they do. First come those that lose no comparisons, most bytes first, and then those that
-  lose some, fewest for each byte first. Ties are in the report's order. Then any that the budget can
-  do without is left out again, latest first. That needn't give the fewest changes.
 - An N of 2^63 or more is refused as out of range.
 - Changes that add no bytes and lose no comparisons are listed first, then those that add bytes, best
   rate first, and last those that give up comparisons.

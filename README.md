@@ -98,9 +98,16 @@ only the changes that lose comparisons. The rest have the same sizes, figures an
 the option, and no bytes are shared out again. The `suggested` row is for just the changes that are
 listed.
 
-**The budget still holds.** If the changes that are left would go over it, small ones stay in the
-list to pay for them. So don't cross out a row that saves fewer than N. With
-`--min-saving 100`, libchirp.so.1 stays, since changing only libpetal.so.4 would take 1,048 bytes:
+**The budget still holds.** If the changes that are left would go over it, as few *small* ones (those
+that save fewer than N) stay as will pay for them. While the list is over the budget, one is put back:
+
+- If some would each bring it within the budget, it's the one of those that saves the most, and on a
+  tie the one that frees the most bytes.
+- Otherwise it's the one that frees the most bytes, and on a tie the one that saves the most.
+
+Remaining ties go by the report's order, and a small change that frees no bytes never stays. So don't
+cross out a row that saves fewer than N. With `--min-saving 100`, libchirp.so.1 stays, since changing
+only libpetal.so.4 would take 1,048 bytes:
 
     Budget: 896 bytes
                  bytes  comparisons

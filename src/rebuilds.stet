@@ -61,8 +61,7 @@ pub fn without_small_changes(take advice: Advice, min_saving: MinSaving) -> Advi
 
   large = advice.changes().filter(change => change.saved >= min_saving)
   var draft = Draft(advice, large)
-  kept = draft.put_back(advice, small_changes(advice, min_saving))
-  draft.leave_out_needless(advice, kept)
+  draft.put_back(advice, payers(advice, min_saving))
 
   saved = total_comparisons(advice.today) - total_comparisons(draft.picks)
   if saved < min_saving and total_bytes(advice.today) <= advice.budget {
@@ -72,64 +71,27 @@ pub fn without_small_changes(take advice: Advice, min_saving: MinSaving) -> Advi
   Advice { ..advice, suggested: draft.picks }
 }
 
-// Those that free bytes, in the order in which they'd be put back.
-fn small_changes(advice: Advice, min_saving: Int) -> List<Change> {
-  claim every change in result { advice.is_true(change) }
-
+// The small changes that free bytes, most bytes first, and then largest saving first.
+fn payers(advice: Advice, min_saving: Int) -> List<Change> {
   advice.changes()
     .filter(change => change.saved < min_saving and change.added < 0)
-    .sorted_by(change => turn_to_stay(change))
+    .sorted_by(change => (change.added, -change.saved))
 }
 
-// Makes the changes in turn until the budget is met, and returns those that it made.
-fn Draft.put_back(edit self, advice: Advice, changes: [Change]) -> List<Change> {
-  proved require every change in changes { advice.is_true(change) }
-  proved require @picks.size == advice.suggested.size
-  claim every change in result { changes.has(change) }
-  claim result == changes or @bytes <= advice.budget
-  claim @picks.size == advice.suggested.size
-  claim every at, pick in @picks {
-    pick == if lists(result, at) { advice.suggested[at] } else { (old @picks)[at] }
-  }
+// Makes as few of the changes as will meet the budget. Only the last needn't free the most bytes,
+// so it's the one that saves the most.
+fn Draft.put_back(edit self, advice: Advice, changes: [Change]) {
+  for done, next in changes {
+    excess = @bytes - advice.budget
+    if excess <= 0 { return }
+    change = if -next.added < excess {
+      next
+    } else {
+      changes[done..].filter(each => -each.added >= excess).max_by(each => each.saved)
+        else panic("the next change frees enough")
+    }
 
-  for done, change in changes {
-    if @bytes <= advice.budget { return changes[..done] }
     @pick(change.library, advice.suggested[change.library])
-  }
-
-  changes
-}
-
-// A later change may have made an earlier one needless.
-fn Draft.leave_out_needless(edit self, advice: Advice, take kept: List<Change>) {
-  proved require every change in kept { advice.is_true(change) }
-  proved require @picks.size == advice.suggested.size and @picks.size == advice.today.size
-  proved require every at, pick in @picks {
-    pick == advice.suggested[at] or pick == advice.today[at]
-  }
-
-  claim @picks.size == advice.suggested.size
-  claim if old @bytes <= advice.budget { @bytes <= advice.budget }
-  claim every at, pick in @picks {
-    pick == (old @picks)[at] or lists(old kept, at) and pick == advice.today[at]
-  }
-
-  claim every change in old kept {
-    @picks[change.library] == advice.today[change.library] or @bytes - change.added > advice.budget
-  }
-
-  while kept.find_last_where(change => { @bytes - change.added <= advice.budget }) is some(last) {
-    invariant every change in kept { (old kept).has(change) }
-    invariant every at, pick in @picks {
-      pick == (old @picks)[at] or lists(old kept, at) and pick == advice.today[at]
-    }
-
-    invariant every change in old kept {
-      kept.has(change) or @picks[change.library] == advice.today[change.library]
-    }
-
-    library = kept.remove(last).library
-    @pick(library, advice.today[library])
   }
 }
 
@@ -163,13 +125,6 @@ spec fn only_large(advice: Advice, min_saving: Int) -> List<Choice> {
   range_list(0, min(advice.today.size, advice.suggested.size)).map(at => {
     if is_small(advice, at, min_saving) { advice.today[at] } else { advice.suggested[at] }
   })
-}
-
-// First come the changes that free the most bytes and lose nothing, and then those that lose the
-// least for each byte that they free.
-fn turn_to_stay(change: Change) -> (Int, F64) {
-  if change.saved >= 0 { return (0, F64(change.added)) }
-  (1, F64(change.saved) / F64(change.added))
 }
 
 // A choice for each library, and the bytes that they take.

@@ -34,10 +34,12 @@ test "a change stays if it saves the least that's asked for, or more" {
   expect staying([], 0, 1) == []
 }
 
-test "small changes stay to pay for a large one, and those that free the most go first" {
+test "small changes stay to pay for a large one, and the last is the one that saves the most" {
   pairs = [(40, 50), (-8, 0), (-32, 0), (-16, 2), (12, 3)]
   expect staying(pairs, 40, 10) == [0]
-  expect staying(pairs, 39, 10) == [0, 2]
+  expect staying(pairs, 39, 10) == [0, 3]
+  expect staying(pairs, 24, 10) == [0, 3]
+  expect staying(pairs, 23, 10) == [0, 2]
   expect staying(pairs, 8, 10) == [0, 2]
   expect staying(pairs, 7, 10) == [0, 2, 3]
 }
@@ -47,13 +49,16 @@ test "a budget below today's bytes is met, though no change is large" {
   expect staying([(-8, -3), (-32, -4)], -40, 0) == [0, 1]
 }
 
-test "a change that loses comparisons stays only if the others can't free enough" {
+test "a change that loses comparisons stays only if it spares a rebuild" {
   pairs = [(40, 50), (-8, 0), (-40, -20), (-32, -1)]
   expect staying(pairs, 32, 10) == [0, 1]
-  expect staying(pairs, 0, 10) == [0, 1, 3]
-
-  // Once it's there, the one that loses nothing isn't needed.
   expect staying(pairs, 8, 10) == [0, 3]
+  expect staying(pairs, 0, 10) == [0, 2]
+}
+
+test "ties go by the other figure, and then by the report's order" {
+  expect staying([(-8, 1), (-16, 1), (-16, 1), (-32, 0)], -4, 10) == [1]
+  expect staying([(-16, 0), (-16, 1), (-16, 1), (-4, 2)], -20, 10) == [1, 3]
 }
 
 test "a large change goes if paying for it would leave too little saved" {
@@ -130,6 +135,38 @@ test "no shorter list with the same large changes fits the budget" (seed: u64) {
             or other.any(at => pairs[at].1 >= min_saving and not large.has(at))
         }
       }
+    }
+  }
+}
+
+// A slow model, which looks through all the small changes each time that it puts one back.
+fn model_staying(pairs: [(Int, Int)], room: Int, min_saving: Int) -> List<Int> {
+  rows = advising(pairs, room).changes()
+  var listed = rows.filter(row => row.saved >= min_saving)
+  while listed.sum(row => row.added) > room {
+    left = rows.filter(row => row.added < 0 and not listed.has(row))
+    enough = left.filter(row => listed.sum(each => each.added) + row.added <= room)
+    listed.push(
+      if enough.is_empty() {
+        left.sorted_by(row => (row.added, -row.saved))[0]
+      } else {
+        enough.sorted_by(row => (-row.saved, row.added))[0]
+      }
+    )
+  }
+
+  if room >= 0 and listed.sum(row => row.saved) < min_saving {
+    listed = rows.filter(row => row.saved >= min_saving and row.added <= 0)
+  }
+
+  listed.map(row => Int(row.library)).sorted()
+}
+
+test "the changes that stay match the model" (seed: u64) {
+  pairs = close_pairs(seed)
+  for min_saving in 0..=5 {
+    for room in pairs.sum(pair => pair.0)..=4 {
+      expect staying(pairs, room, min_saving) == model_staying(pairs, room, min_saving)
     }
   }
 }
