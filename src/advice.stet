@@ -158,6 +158,8 @@ pub fn Advice.changes(self) -> List<Change> {
     new.sizes == @today[library].sizes or any change in result { change.library == library }
   }
 
+  claim result.all_distinct(change => change.library)
+
   var changes = List<Change>()
   for library, new in @suggested {
     current = @today[library]

@@ -1,4 +1,6 @@
 // Leaves out the suggested changes that aren't worth rebuilding a library for.
+part proofs/rebuilds
+
 import ./advice { Advice, Change }
 import ./forecast { Choice }
 import ./plan { bytes_of, comparisons_of, total_bytes, total_comparisons }
@@ -52,27 +54,31 @@ pub fn without_small_changes(take advice: Advice, min_saving: MinSaving) -> Advi
   }
 
   // Nor could fewer small changes pay for the same large ones.
-  claim every other: List<Choice> {
-    if has_same_large(advice, min_saving, other, result.suggested)
-        and bytes_of(other) <= advice.budget {
-      rebuild_count(advice.today, other) >= rebuild_count(advice.today, result.suggested)
-    }
-  }
+  claim is_shortest(advice, min_saving, result.suggested)
 
   large = advice.changes().filter(change => change.saved >= min_saving)
   var draft = Draft(advice, large)
-  draft.put_back(advice, payers(advice, min_saving))
+  prove draft.picks == only_large(advice, min_saving)
+  draft.put_back(advice, min_saving)
 
   saved = total_comparisons(advice.today) - total_comparisons(draft.picks)
   if saved < min_saving and total_bytes(advice.today) <= advice.budget {
     draft = Draft(advice, large.filter(change => change.added <= 0))
+    proof none_is_shortest(advice, min_saving, draft.picks)
+    proof large_add_up(advice.today, draft.picks, min_saving)
+    proof large_add_up(advice.today, only_large(advice, min_saving), min_saving)
+    proof no_larger(draft.picks, advice.today)
   }
+
+  proof each_is_needed(advice, min_saving, draft.picks)
 
   Advice { ..advice, suggested: draft.picks }
 }
 
 // The small changes that free bytes, most bytes first, and then largest saving first.
 fn payers(advice: Advice, min_saving: Int) -> List<Change> {
+  claim are_payers(advice, min_saving, result)
+
   advice.changes()
     .filter(change => change.saved < min_saving and change.added < 0)
     .sorted_by(change => (change.added, -change.saved))
@@ -80,8 +86,23 @@ fn payers(advice: Advice, min_saving: Int) -> List<Change> {
 
 // Makes as few of the changes as will meet the budget. Only the last needn't free the most bytes,
 // so it's the one that saves the most.
-fn Draft.put_back(edit self, advice: Advice, changes: [Change]) {
+fn Draft.put_back(edit self, advice: Advice, min_saving: Int) {
+  proved require advice.today.size == advice.suggested.size
+  proved require @picks == only_large(advice, min_saving)
+  spec large = only_large(advice, min_saving)
+  claim has_same_large(advice, min_saving, @picks, large)
+  claim if old @bytes <= advice.budget { @picks == large }
+  claim if bytes_of(advice.suggested) <= advice.budget { @bytes <= advice.budget }
+  claim is_shortest(advice, min_saving, @picks)
+
+  changes = payers(advice, min_saving)
+  proof none_is_shortest(advice, min_saving, @picks)
   for done, next in changes {
+    invariant has_same_large(advice, min_saving, @picks, large)
+    invariant if old @bytes <= advice.budget { @picks == large }
+    invariant is_shortest(advice, min_saving, @picks)
+    invariant @bytes <= advice.budget or has_made(advice, min_saving, @picks, changes[..done])
+
     excess = @bytes - advice.budget
     if excess <= 0 { return }
     change = if -next.added < excess {
@@ -91,7 +112,14 @@ fn Draft.put_back(edit self, advice: Advice, changes: [Change]) {
         else panic("the next change frees enough")
     }
 
+    spec before = @picks
+    proof needs_another(advice, min_saving, changes, done, before)
     @pick(change.library, advice.suggested[change.library])
+    proof one_more(advice.today, before, change.library, advice.suggested[change.library])
+  }
+
+  prove if @bytes > advice.budget { @bytes <= bytes_of(advice.suggested) } by {
+    all_paid(advice, min_saving, changes, @picks)
   }
 }
 
@@ -100,6 +128,15 @@ spec fn is_small(advice: Advice, library: Int, min_saving: Int) -> Bool {
     and advice.suggested.get(library) is some(new)
     and new.sizes != current.sizes
     and current.comparisons - new.comparisons < min_saving
+}
+
+// No list with the same large changes and fewer small ones fits the budget.
+spec fn is_shortest(advice: Advice, min_saving: Int, picks: [Choice]) -> Bool {
+  every other: List<Choice> {
+    if has_same_large(advice, min_saving, other, picks) and bytes_of(other) <= advice.budget {
+      rebuild_count(advice.today, other) >= rebuild_count(advice.today, picks)
+    }
+  }
 }
 
 // `other` makes the same large changes as `picks`, and any of the small ones.
@@ -133,8 +170,21 @@ type Draft { picks: List<Choice>, bytes: Int }
 
 // Today's sizes, with just these changes made.
 fn Draft.new(advice: Advice, changes: [Change]) -> Draft {
+  claim result.picks.size == advice.today.size
+  claim every at, pick in result.picks {
+    pick == if lists(changes, at) { advice.suggested[at] } else { advice.today[at] }
+  }
+
   var draft = Draft { picks: advice.today, bytes: total_bytes(advice.today) }
-  for change in changes { draft.pick(change.library, advice.suggested[change.library]) }
+  for done, change in changes {
+    invariant draft.picks.size == advice.today.size
+    invariant every at, pick in draft.picks {
+      pick == if lists(changes[..done], at) { advice.suggested[at] } else { advice.today[at] }
+    }
+
+    draft.pick(change.library, advice.suggested[change.library])
+  }
+
   draft
 }
 
