@@ -459,7 +459,7 @@ test "--min-saving keeps a small change that pays for a large one" with scenario
 
       Suggested sizes: 2
         saved  bytes  per byte  library        today                suggested
-            0   -376            libchirp.so.1  words=16 buckets=67  words=1 buckets=3
+            0   -376            libchirp.so.1  words=16 buckets=67  words=1 buckets=3   needed for the budget
           231   +152      1.52  libpetal.so.4  words=1 buckets=1    words=2 buckets=37
 
       """
@@ -467,7 +467,7 @@ test "--min-saving keeps a small change that pays for a large one" with scenario
   })
 }
 
-test "--min-saving keeps the fewest small changes" with scenarios {
+test "--min-saving keeps the fewest small changes, and says why they're there" with scenarios {
   input = """
     library liba
       exports a0
@@ -515,7 +515,7 @@ test "--min-saving keeps the fewest small changes" with scenarios {
       Suggested sizes: 2
         saved  bytes  per byte  library  today               suggested
            12    +16      0.75  libc     words=1 buckets=1   words=1 buckets=5
-           -1    -16            libf     words=1 buckets=11  words=1 buckets=7
+           -1    -16            libf     words=1 buckets=11  words=1 buckets=7  needed for the budget
 
       """
     expect run_command("audit - --top 1 --min-saving 10", input: input) == CommandResult { stdout }
@@ -560,8 +560,8 @@ test "the last small change that the budget needs is the one that saves the most
 
       Suggested sizes: 2
         saved  bytes  per byte  library  today              suggested
-            1     -4            libb     words=2 buckets=2  words=1 buckets=3
-            0    -12            liba     words=1 buckets=4  words=1 buckets=1
+            1     -4            libb     words=2 buckets=2  words=1 buckets=3  needed for the budget
+            0    -12            liba     words=1 buckets=4  words=1 buckets=1  needed for the budget
 
       """
     expect run_command("audit - --budget 132 --top 1 --min-saving 50", input: input)
