@@ -1202,8 +1202,14 @@ test "a long name is printed whole" with scenarios {
   })
 }
 
-fn change_rows(report: Str) -> List<Text> {
+const needed = " needed for the budget"
+
+fn noted_rows(report: Str) -> List<Text> {
   paragraph(report, "Suggested").filter(line => line.contains("="))
+}
+
+fn change_rows(report: Str) -> List<Text> {
+  noted_rows(report).map(row => "{row.trim_suffix(needed)}")
 }
 
 // Makes just the changes that a report lists, and compares each row and the totals with the model.
@@ -1288,6 +1294,31 @@ test "--min-saving only takes rows out of the list, and what's left keeps its pr
 
       if world.bytes() <= budget {
         expect listed.is_empty() or listed.sum(row => column(row, 0)) >= least
+      }
+    }
+  })
+}
+
+test "each row is worth its rebuild, or else says truly that the budget needs it" (
+  sample: Sample,
+  extra: Extra,
+) with scenarios {
+  world = sample.each_world()
+  budget = world.least_bytes() + extra.abs()
+  with_tool(() => {
+    whole = run_command("audit - --budget {budget}", input: world.manifest()).stdout
+    expect not whole.contains(needed)
+    for least in [0, 1, 5] {
+      report = run_command(
+        "audit - --budget {budget} --min-saving {least}",
+        input: world.manifest(),
+      ).stdout
+      expect not report.contains(" \n")
+      rows = noted_rows(report)
+      bytes = world.bytes() + rows.sum(row => column(row, 1))
+      for row in rows {
+        expect row.ends_with(needed) == (column(row, 0) < least)
+        if row.ends_with(needed) { expect bytes - column(row, 1) > budget }
       }
     }
   })
