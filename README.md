@@ -105,9 +105,9 @@ that save fewer than N) stay as will pay for them. While the list is over the bu
   tie the one that frees the most bytes.
 - Otherwise it's the one that frees the most bytes, and on a tie the one that saves the most.
 
-Remaining ties go by the report's order, and a small change that frees no bytes never stays. So don't
-cross out a row that saves fewer than N. With `--min-saving 100`, libchirp.so.1 stays, since changing
-only libpetal.so.4 would take 1,048 bytes:
+Remaining ties go by the report's order, and a small change that frees no bytes never stays. The row of
+each one that does ends with `needed for the budget`, so don't cross it out. With `--min-saving 100`,
+libchirp.so.1 stays, since changing only libpetal.so.4 would take 1,048 bytes:
 
     Budget: 896 bytes
                  bytes  comparisons
@@ -116,7 +116,7 @@ only libpetal.so.4 would take 1,048 bytes:
 
     Suggested sizes: 2
       saved  bytes  per byte  library        today                suggested
-          0   -376            libchirp.so.1  words=16 buckets=67  words=1 buckets=3
+          0   -376            libchirp.so.1  words=16 buckets=67  words=1 buckets=3   needed for the budget
         231   +152      1.52  libpetal.so.4  words=1 buckets=1    words=2 buckets=37
 
 Paying can eat the saving. If today's sizes fit the budget, and the list would save fewer than N in

@@ -105,7 +105,9 @@ fn whose<T>(distribution: Manifest, line: Line<T>, wanted: Import) -> Text {
   "{distribution.libraries[library].name} in {program}{more}"
 }
 
-pub fn suggestions(distribution: Manifest, advice: Advice) -> Text {
+// Any change that saves fewer than `min_saving` has only stayed in the advice for the budget's
+// sake.
+pub fn suggestions(distribution: Manifest, advice: Advice, min_saving: Int?) -> Text {
   var totals = Table.new(["", "bytes", "comparisons"], [:left, :right, :right])
   for (label, picks) in [("today", advice.today), ("suggested", advice.suggested)] {
     totals.add([label, total_bytes(picks).with_commas(), total_comparisons(picks).with_commas()])
@@ -124,6 +126,7 @@ pub fn suggestions(distribution: Manifest, advice: Advice) -> Text {
       distribution.libraries[change.library].name,
       "{advice.today[change.library].sizes}",
       "{advice.suggested[change.library].sizes}",
+      if min_saving is some(least) and change.saved < least { "needed for the budget" } else { "" },
     ])
   }
 

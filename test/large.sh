@@ -62,7 +62,11 @@ set -- $(totals before today) $(totals before suggested)
 
 # Applies the sizes that a report suggests, and audits again.
 check_promise() {
-  awk 'NR == FNR { if (/ words=/) sizes[$(NF - 4)] = $(NF - 1) " " $NF; next }
+  awk 'NR == FNR {
+    sub(/  needed for the budget$/, "")
+    if (/ words=/) sizes[$(NF - 4)] = $(NF - 1) " " $NF
+    next
+  }
   { print }
   $1 == "library" && $2 in sizes { print "sizes", sizes[$2] }' "$1" today.txt > resized.txt
 
@@ -81,6 +85,8 @@ saving() { awk -v least="$2" '/ words=/ { gsub(",", ""); $1 += 0; if ($1 >= leas
 audit today.txt fewer --min-saving 1000
 [ "$(saving fewer 1000)" = "$(saving before 1000)" ] || fail "the large changes aren't the same"
 [ "$(grep -c ' words=' fewer)" -lt "$(grep -c ' words=' before)" ] || fail "no change was left out"
+small=$(($(grep -c ' words=' fewer) - $(saving fewer 1000 | wc -l)))
+[ "$(grep -c '  needed for the budget$' fewer)" = "$small" ] || fail "$small rows need a note"
 set -- $(totals fewer today) $(totals fewer suggested)
 [ "$3" -le "$1" ] || fail "the fewer changes take $3 bytes, and the budget is $1"
 [ "$4" -lt "$2" ] || fail "the fewer changes take $4 comparisons, against $2 today"
