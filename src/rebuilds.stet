@@ -84,8 +84,8 @@ fn payers(advice: Advice, min_saving: Int) -> List<Change> {
     .sorted_by(change => (change.added, -change.saved))
 }
 
-// Makes as few of the changes as will meet the budget. Only the last needn't free the most bytes,
-// so it's the one that saves the most.
+// Makes as few small changes as will meet the budget. Only the last needn't free the most bytes, so
+// it's the one that saves the most.
 fn Draft.put_back(edit self, advice: Advice, min_saving: Int) {
   proved require advice.today.size == advice.suggested.size
   proved require @picks == only_large(advice, min_saving)
@@ -98,8 +98,7 @@ fn Draft.put_back(edit self, advice: Advice, min_saving: Int) {
   changes = payers(advice, min_saving)
   proof none_is_shortest(advice, min_saving, @picks)
   for done, next in changes {
-    invariant has_same_large(advice, min_saving, @picks, large)
-    invariant if old @bytes <= advice.budget { @picks == large }
+    // A change is only added when no list of the present length fits.
     invariant is_shortest(advice, min_saving, @picks)
     invariant @bytes <= advice.budget or has_made(advice, min_saving, @picks, changes[..done])
 
@@ -177,7 +176,6 @@ fn Draft.new(advice: Advice, changes: [Change]) -> Draft {
 
   var draft = Draft { picks: advice.today, bytes: total_bytes(advice.today) }
   for done, change in changes {
-    invariant draft.picks.size == advice.today.size
     invariant every at, pick in draft.picks {
       pick == if lists(changes[..done], at) { advice.suggested[at] } else { advice.today[at] }
     }

@@ -82,10 +82,6 @@ proof fn charged_in_all(today: [Choice], picks: [Choice], other: [Choice], charg
     last = today.size - 1
     charged_in_all(today[..last], picks[..last], other[..last], charge)
     count_last(today, picks)
-    count_last(today, other)
-    prove bytes_of(picks) == bytes_of(picks[..last]) + picks[last].bytes
-    prove bytes_of(other) == bytes_of(other[..last]) + other[last].bytes
-    prove charged(today[last], picks[last], charge) <= charged(today[last], other[last], charge)
   }
 }
 
@@ -132,6 +128,5 @@ proof fn each_is_needed(advice: Advice, min_saving: Int, picks: List<Choice>) {
     }
   } by {
     one_more(advice.today, picks, at, advice.today[at])
-    prove has_same_large(advice, min_saving, picks.with_item_at(at, advice.today[at]), picks)
   }
 }
