@@ -93,21 +93,22 @@ possible combination. To use a suggestion, put it in that library's `sizes` line
 shrink pay for those that grow, so using only some of the suggestions can go over the budget.
 
 Each change means a rebuild, so `--min-saving N` leaves out those that save fewer than N
-comparisons, and their libraries keep today's sizes. N is a whole number from 0 up, and 0 leaves out
-only the changes that lose comparisons. The rest have the same sizes, figures and order as without
-the option, and no bytes are shared out again. The `suggested` row is for just the changes that are
-listed.
+comparisons, and their libraries keep today's sizes. N is a whole number from 0 up, and with 0
+that's only the changes that lose comparisons. The rest have the same sizes, figures and order as
+without the option, and no bytes are shared out again. The `suggested` row is for just the changes
+that are listed.
 
-**The budget still holds.** If the changes that are left would go over it, as few *small* ones (those
-that save fewer than N) stay as will pay for them. While the list is over the budget, one is put back:
+**The budget still holds.** If the changes that are left would go over it, as few *small* ones
+(those that save fewer than N) stay as will pay for them. While the list is over the budget, one is
+put back:
 
 - If some would each bring it within the budget, it's the one of those that saves the most, and on a
   tie the one that frees the most bytes.
 - Otherwise it's the one that frees the most bytes, and on a tie the one that saves the most.
 
-Remaining ties go by the report's order, and a small change that frees no bytes never stays. The row of
-each one that does ends with `needed for the budget`, so don't cross it out. With `--min-saving 100`,
-libchirp.so.1 stays, since changing only libpetal.so.4 would take 1,048 bytes:
+Remaining ties go by the report's order, and a small change that frees no bytes never stays. The row
+of each one that does ends with `needed for the budget`, so don't cross it out. With
+`--min-saving 100`, libchirp.so.1 stays, since changing only libpetal.so.4 would take 1,048 bytes:
 
     Budget: 896 bytes
                  bytes  comparisons
@@ -156,6 +157,8 @@ library that it loads.
 
 - Two names are equal just when they're spelled the same, and a name's hash is that of its spelling.
   No program or library has a repeat in its own exports, imports or needs.
+- No export or import holds `@`, and no name of a symbol, library or program holds an invisible
+  character. Which characters count as invisible is only tested.
 - A program loads exactly the libraries that its needs reach, directly or through others, each once.
   Its own needs come first, as they're listed. The order of the rest is only tested.
 - A filter never rejects a name that its library exports, and a search of a section finds exactly
@@ -179,11 +182,13 @@ library that it loads.
   sizes would change is in the list of changes, with its own bytes and saving.
 - If today's sizes fit the budget, the suggested ones cost no more comparisons, though they may cost
   just as many. With a smaller budget they may cost more.
-- All of that holds with `--min-saving N` too. The option only leaves changes out, and never one that
-  saves N or more. It leaves out all the smaller ones if the rest fit the budget.
-- If the rest don't fit, some small changes stay. Leaving out any one of those would go over the
-  budget or, if today's sizes fit, be slower than today. They needn't be the fewest that would do,
-  and the whole list may then save fewer than N.
+- All of that holds with `--min-saving N` too. The option only leaves changes out. If those that save
+  N or more fit the budget, they're the whole list.
+- If small changes stay, leaving out any one of them would go over the budget, and no fewer could
+  pay for the large ones that are listed.
+- If today's sizes fit the budget, that list is empty or saves at least N in all. A change that saves
+  N or more is left out only if it adds bytes and today's sizes fit. That it's left out only when the
+  list would save too little is only tested.
 
 The proofs start from the lists that were read, and stop at the values that are turned into text.
 They don't rule out a panic, running out of time or memory, or a command that refuses good input for
@@ -195,7 +200,8 @@ Also checked on every audit: the forecast for today's sizes equals the replay's 
 Only tested:
 
 - Reading the manifest: that each name, needed library and size ends up where it was listed, and
-  that no line is taken for part of the one before. Also which undeclared library is reported.
+  that no line is taken for part of the one before. Also which mistake or undeclared library is
+  reported.
 - Reading the command line, and passing the audit's result on as the exit code.
 - That good input gets a report, and that a refusal has the right message, exits with 2 and prints
   nothing else.
@@ -209,8 +215,9 @@ Only tested:
   buckets with a loader that walks the section's bytes.
 - That searching stays quick, however many names share a bucket or a hash.
 - Which sizes are tried, and the order of the changes.
-- Which small changes `--min-saving` keeps, when there's more than one way to meet the budget, and
-  that it changes nothing in the report before the budget.
+- Which small changes `--min-saving` keeps, when there's more than one shortest list, and when it
+  leaves out large ones. These are compared with a slow model. Also which rows say that the
+  budget needs them, and that the option changes nothing in the report before the budget.
 - That the suggestions find any savings, and that bytes go first where they save the most. The
   choices are compared with a slow model's.
 - The bytes of a section, apart from their number. At the default sizes they match GNU ld's for 16
