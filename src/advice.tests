@@ -1,13 +1,10 @@
-import ./manifest
-import ./replay
-import ./sizes { Sizes }
+import ./fixtures { Replayed, advising, replayed }
 import ./worlds { Extra, ModelSizes, Sample, World }
 
 fn advice_for(world: World, limit: Size?) -> Advice {
   text = world.manifest()
-  distribution = manifest.parse(text)
-  today = replay.run(distribution.libraries, distribution.sizes(), distribution.programs)
-  advise(distribution, today.startups, limit)
+  Replayed { distribution, startups, .. } = replayed(text)
+  advise(distribution, startups, limit)
 }
 
 test "the model gets what's promised from the suggested sizes" (sample: Sample, extra: Extra?) {
@@ -42,19 +39,7 @@ test "the model gets what's promised from the suggested sizes" (sample: Sample, 
 test "free changes are listed first, then bargains by their rate, and last those that cost comparisons" {
   // Each pair is the bytes added and the comparisons saved.
   pairs = [(-8, -5), (40, 20), (0, 3), (8, 16), (-8, -1), (-8, 0), (-16, 7)]
-  today = Choice { sizes: Sizes { order: 0, buckets: 1 }, bytes: 100, comparisons: 100 }
-  suggested = pairs.map(((added, saved)) => Choice {
-    sizes: Sizes { order: 1, buckets: 1 },
-    bytes: 100 + added,
-    comparisons: 100 - saved,
-  })
-
-  changes = Advice {
-    budget: 1000,
-    today: List.filled(pairs.size, today),
-    suggested: copy suggested[..],
-  }.changes()
-
+  changes = advising(pairs, 0).changes()
   expect changes.map(change => change.library) == [6, 2, 5, 3, 1, 4, 0]
   expect changes.map(change => change.saved_per_byte()) == [none, none, none, 2.0, 0.5, none, none]
 }

@@ -1,5 +1,4 @@
-import ./manifest
-import ./replay { Replay }
+import ./fixtures { Replayed, replayed }
 import ./worlds { ModelFinding, Sample, spelling }
 
 fn model_line(found: ModelFinding) -> Text {
@@ -25,10 +24,7 @@ test "the findings match the model" (sample: Sample) {
   }
 
   text = world.manifest()
-  distribution = manifest.parse(text)
-  (names, libraries, programs) = (distribution.names, distribution.libraries, distribution.programs)
-  Replay { sections, startups } = replay.run(libraries, distribution.sizes(), programs)
-
+  Replayed { distribution, sections, startups } = replayed(text)
   expect missing_names(distribution, startups)
       .map(line => real_line(distribution, line, line.finding))
     == missing
@@ -37,7 +33,7 @@ test "the findings match the model" (sample: Sample) {
   }) == hidden
 
   expect slowest_names(distribution, startups).map(each => {
-    "{names.spelling(each.name)} {(each.lookups, each.comparisons)}"
+    "{distribution.names.spelling(each.name)} {(each.lookups, each.comparisons)}"
   })
     == costs.entry_list()
       .sorted_by(entry => -entry.value.1)

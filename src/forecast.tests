@@ -1,5 +1,5 @@
 import random
-import ./manifest
+import ./fixtures { Replayed, replayed }
 import ./replay { Replay }
 import ./worlds { Pick, Sample }
 
@@ -7,15 +7,14 @@ import ./worlds { Pick, Sample }
 const smallest = Sizes { order: 0, buckets: 1 }
 
 fn forecasts_for(text: Str) -> List<Forecast> {
-  distribution = manifest.parse(text)
-  today = replay.run(distribution.libraries, distribution.sizes(), distribution.programs)
-  forecast_all(distribution, today.startups)
+  Replayed { distribution, startups, .. } = replayed(text)
+  forecast_all(distribution, startups)
 }
 
 // Changes one library's sizes to each of its choices in turn, and replays everything.
 fn check_against_replays(text: Str, library: Size) {
-  distribution = manifest.parse(text)
-  forecasts = forecasts_for(text)
+  Replayed { distribution, startups: today, .. } = replayed(text)
+  forecasts = forecast_all(distribution, today)
   others = forecasts.sum(each => each.today.comparisons) - forecasts[library].today.comparisons
   var sizes = distribution.sizes()
   expect forecasts[library].today.sizes == sizes[library]

@@ -1,12 +1,10 @@
-import ./manifest
+import ./fixtures { Replayed, replayed }
 import ./worlds { Sample, spelling }
 
 test "bindings, hidden definitions and comparisons match the model" (sample: Sample) {
   world = sample.each_world()
   text = world.manifest()
-  distribution = manifest.parse(text)
-  Replay { sections, startups } =
-    run(distribution.libraries, distribution.sizes(), distribution.programs)
+  Replayed { distribution, sections, startups } = replayed(text)
   for at, startup in startups {
     program = distribution.programs[at]
     expected = world.lookups(world.programs[at])
@@ -32,8 +30,7 @@ test "bindings, hidden definitions and comparisons match the model" (sample: Sam
 test "a trace matches the model in every part" (sample: Sample) {
   world = sample.each_world()
   text = world.manifest()
-  distribution = manifest.parse(text)
-  sections = build_sections(distribution.libraries, distribution.sizes())
+  Replayed { distribution, sections, .. } = replayed(text)
   for at, program in distribution.programs {
     imports = program.all_imports(distribution.libraries)
     for i, model in world.lookups(world.programs[at]) {
@@ -51,7 +48,7 @@ test "a trace matches the model in every part" (sample: Sample) {
 }
 
 test "a name with the same hash in an earlier library isn't picked up" {
-  distribution = manifest.parse("""
+  Replayed { distribution, startups, .. } = replayed("""
     library first
       exports bA
     library second
@@ -61,10 +58,7 @@ test "a name with the same hash in an earlier library isn't picked up" {
       imports ab
     """)
 
-  libraries = distribution.libraries
-  sections = build_sections(libraries, distribution.sizes())
-  program = distribution.programs[0]
-  startup = start(sections, program.order, program.imports)
+  (program, startup) = (distribution.programs[0], startups[0])
   expect startup.lookups == [Lookup { name: program.imports[0], place: 1, comparisons: 6 }]
   expect startup.cost == Cost { filters: 2, hashes: 2, names: 2 }
 }
