@@ -9,15 +9,14 @@ fn advice_for(world: World, limit: Size?) -> Advice {
 
 test "the model gets what's promised from the suggested sizes" (sample: Sample, extra: Extra?) {
   world = sample.each_world()
-  least = world.least_bytes()
-  limit: Size? = extra.map(bytes => Size(least + bytes))
-  budget = limit else world.bytes()
-  if budget < least {
-    expect advice_for(world, limit) fails BudgetTooSmall(refusal) and refusal.least == least
+  budget = world.budget(extra)
+  if budget.is_too_small {
+    expect advice_for(world, budget.limit) fails BudgetTooSmall(refusal)
+      and refusal.least == world.least_bytes()
     return
   }
 
-  advice = advice_for(world, limit)
+  advice = advice_for(world, budget.limit)
   var after = copy world
   for at, choice in advice.suggested {
     after.libraries[at].sizes = ModelSizes {
@@ -26,14 +25,14 @@ test "the model gets what's promised from the suggested sizes" (sample: Sample, 
     }
   }
 
-  expect advice.budget == budget and after.bytes() <= budget
+  expect advice.budget == budget.bytes and after.bytes() <= budget.bytes
   expect total_bytes(advice.today) == world.bytes()
   expect total_bytes(advice.suggested) == after.bytes()
   expect advice.changes().sum(change => change.added) == after.bytes() - world.bytes()
 
   saved = world.comparisons() - after.comparisons()
   expect advice.changes().sum(change => change.saved) == saved
-  if world.bytes() <= budget { expect saved >= 0 }
+  if world.bytes() <= budget.bytes { expect saved >= 0 }
 }
 
 test "free changes are listed first, then bargains by their rate, and last those that cost comparisons" {

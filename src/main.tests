@@ -1251,17 +1251,16 @@ fn expect_promises_kept(world: World, budget: Int, report: Str) {
 test "each printed suggestion does in the model what its row says" (sample: Sample, extra: Extra?)
     with scenarios {
   world = sample.each_world()
-  least = world.least_bytes()
-  budget = extra.map(bytes => least + bytes) else world.bytes()
-  option = if extra is none { "" } else { " --budget {budget}" }
+  budget = world.budget(extra)
   with_tool(() => {
-    audited = run_command("audit - --top 1{option}", input: world.manifest())
-    if budget < least {
+    audited = run_command("audit - --top 1 {budget.option()}", input: world.manifest())
+    if budget.is_too_small {
+      least = world.least_bytes()
       expect audited == refusal("the budget is too small: the sections need at least {least} bytes")
       return
     }
 
-    expect_promises_kept(world, budget, audited.stdout)
+    expect_promises_kept(world, budget.bytes, audited.stdout)
   })
 }
 
@@ -1272,33 +1271,32 @@ test "--min-saving only takes rows out of the list, and what's left keeps its pr
   extra: Extra?,
 ) with scenarios {
   world = sample.each_world()
-  budget = extra.map(bytes => world.least_bytes() + bytes) else world.bytes()
-  option = if extra is none { "" } else { " --budget {budget}" }
+  budget = world.budget(extra)
   with_tool(() => {
-    whole = run_command("audit -{option}", input: world.manifest())
+    whole = run_command("audit - {budget.option()}", input: world.manifest())
     for least in [0, 1, 5] {
-      cut = run_command("audit -{option} --min-saving {least}", input: world.manifest())
-      if budget < world.least_bytes() {
+      cut = run_command("audit - {budget.option()} --min-saving {least}", input: world.manifest())
+      if budget.is_too_small {
         expect cut == whole
         continue
       }
 
       expect cut.exit_code == whole.exit_code
       expect cut.stdout.cut_text("Budget").0 == whole.stdout.cut_text("Budget").0
-      expect_promises_kept(world, budget, cut.stdout)
+      expect_promises_kept(world, budget.bytes, cut.stdout)
 
       (all, listed) = (change_rows(whole.stdout), change_rows(cut.stdout))
       expect paragraph(cut.stdout, "Suggested")[0]
         == "Suggested sizes: {count_or_none(listed.size)}"
       large = all.filter(row => column(row, 0) >= least)
-      if world.bytes() + large.sum(row => column(row, 1)) <= budget {
+      if world.bytes() + large.sum(row => column(row, 1)) <= budget.bytes {
         expect listed == large
       } else {
         expect listed == all.filter(row => large.has(row) or listed.has(row))
-          or world.bytes() <= budget and listed == large.filter(row => column(row, 1) <= 0)
+          or world.bytes() <= budget.bytes and listed == large.filter(row => column(row, 1) <= 0)
       }
 
-      if world.bytes() <= budget {
+      if world.bytes() <= budget.bytes {
         expect listed.is_empty() or listed.sum(row => column(row, 0)) >= least
       }
     }
@@ -1310,13 +1308,13 @@ test "each row is worth its rebuild, or else says truly that the budget needs it
   extra: Extra,
 ) with scenarios {
   world = sample.each_world()
-  budget = world.least_bytes() + extra.abs()
+  budget = world.budget(Extra(extra.abs()))
   with_tool(() => {
-    whole = run_command("audit - --budget {budget}", input: world.manifest()).stdout
+    whole = run_command("audit - {budget.option()}", input: world.manifest()).stdout
     expect not whole.contains(needed)
     for least in [0, 1, 5] {
       report = run_command(
-        "audit - --budget {budget} --min-saving {least}",
+        "audit - {budget.option()} --min-saving {least}",
         input: world.manifest(),
       ).stdout
       expect not report.contains(" \n")
@@ -1324,7 +1322,7 @@ test "each row is worth its rebuild, or else says truly that the budget needs it
       bytes = world.bytes() + rows.sum(row => column(row, 1))
       for row in rows {
         expect row.ends_with(needed) == (column(row, 0) < least)
-        if row.ends_with(needed) { expect bytes - column(row, 1) > budget }
+        if row.ends_with(needed) { expect bytes - column(row, 1) > budget.bytes }
       }
     }
   })

@@ -12,9 +12,6 @@ pub type Words = List<Word> where it.size <= 12
 pub type Pick = Int where 0 <= it < 4
 pub type Picks = List<Pick> where it.size <= 5
 
-// How far a budget is above the least that would do.
-pub type Extra = Int where -8 <= it <= 300
-
 pub data ModelSizes { order: Int where 0 <= it <= 4, buckets: Int where 1 <= it <= 48 }
 pub data ModelLibrary { exports: Words, sizes: ModelSizes, needs: Picks, imports: Words }
 pub data ModelProgram { needs: Picks, imports: Words }
@@ -156,6 +153,22 @@ pub fn World.least_bytes(self) -> Int {
   for edit library in smallest.libraries { library.sizes = library.least_sizes() }
   smallest.bytes()
 }
+
+// How far a budget is above the least that would do.
+pub type Extra = Int where -8 <= it <= 300
+
+// `limit` is what's asked for, if anything, and `bytes` is what the sections may then take.
+pub data Budget { limit: Size?, bytes: Int, is_too_small: Bool }
+
+pub fn World.budget(self, extra: Extra?) -> Budget {
+  least = @least_bytes()
+  limit: Size? = extra.map(bytes => Size(least + bytes))
+  bytes = limit else @bytes()
+  Budget { limit, bytes, is_too_small: bytes < least }
+}
+
+// How the command line asks for it.
+pub fn Budget.option(self) -> Text { @limit.map(bytes => "--budget {bytes}") else "" }
 
 // One word is enough for the whole vocabulary.
 pub fn ModelLibrary.least_sizes(self) -> ModelSizes {
