@@ -1,14 +1,17 @@
 // These tests run the real main on a simulated machine.
 import server/scenarios { CommandResult, run_command, start_command }
+import ./commands/printed { count_or_none, library_list, number, paragraph }
 import ./worlds { Extra, ModelFinding, ModelSizes, Pick, Sample, World, spelling }
 
 const meadow: [u8] = embed "../examples/meadow.txt"
+const profiled: [u8] = embed "../examples/profiled.txt"
 
-fn with_tool(scene: fn()) {
-  scenarios.run(main, autostart: false, files: [("meadow", meadow.utf8_lossy())], scene)
+// The machine has the manifests of examples/, as the files meadow and profiled.
+pub fn with_tool(scene: fn()) {
+  scenarios.run(main, autostart: false, files: [("meadow", meadow), ("profiled", profiled)], scene)
 }
 
-fn refusal(message: Str) -> CommandResult {
+pub fn refusal(message: Str) -> CommandResult {
   CommandResult { exit_code: 2, stderr: "symaudit: {message}\n" }
 }
 
@@ -690,42 +693,6 @@ test "--min-saving takes a whole number from 0 up, and only audit has it" with s
   })
 }
 
-// What libz's imports bind to depends on the program that loads it.
-const profiled = """
-  library libc
-    exports malloc free memcpy
-  library libprof
-    needs libc
-    exports malloc
-    imports memcpy
-  library libtab
-    exports crc_table
-  library libz
-    needs libc
-    exports inflate
-    imports malloc memcpy crc_table
-  library libidle
-    needs libz
-    imports nowhere
-  program viewer
-    needs libz
-    imports inflate malloc
-  program trace
-    needs libprof libz libtab
-    imports malloc
-  program zip
-    needs libz
-    imports inflate zip_open
-  program bench
-    needs libz libprof
-    imports malloc
-  program late
-    needs libc libz libprof libtab
-  program unzip
-    needs libz
-    imports zip_open
-  """
-
 test "one line stands for all the programs in which a library's import has the same outcome"
     with scenarios {
   with_tool(() => {
@@ -773,7 +740,7 @@ test "one line stands for all the programs in which a library's import has the s
             0     -4            libz     words=1 buckets=2  words=1 buckets=1
 
       """
-    expect run_command("audit -", input: profiled) == CommandResult { exit_code: 1, stdout }
+    expect run_command("audit profiled") == CommandResult { exit_code: 1, stdout }
   })
 }
 
@@ -910,141 +877,6 @@ test "a manifest that's cut short before its first program never passes" (sample
   )
 }
 
-test "lookups explains each of a program's imports" with scenarios {
-  with_tool(() => {
-    stdout = """
-      gallery: 15 lookups, 188 comparisons
-      Order: libpetal.so.4, libpollen.so.2, libburrow.so.0, libbase.so.1
-
-        comparisons  filters  hashes  names  name             binds to        notes
-                 31        4      26      1  stat             libbase.so.1    got past the filter of libpetal.so.4
-                 29        4      24      1  qsort            libbase.so.1    got past the filter of libpetal.so.4
-                 28        3      24      1  http_get         libburrow.so.0  got past the filter of libpetal.so.4
-                 27        4      23      0  image_thumbnail  (missing)       got past the filter of libpetal.so.4
-                 18        1      16      1  draw_image       libpetal.so.4
-                  8        2       5      1  checksum         libpollen.so.2  hides libburrow.so.0
-                  6        1       4      1  window_new       libpetal.so.4
-                  6        4       1      1  malloc           libbase.so.1
-                  6        4       1      1  realloc          libbase.so.1
-                  6        4       1      1  free             libbase.so.1
-                  6        4       1      1  memcpy           libbase.so.1
-                  5        1       3      1  petal_run        libpetal.so.4
-                  5        2       2      1  image_scale      libpollen.so.2
-                  4        2       1      1  image_load       libpollen.so.2
-                  3        1       1      1  petal_init       libpetal.so.4
-
-      """
-    expect run_command("lookups meadow gallery") == CommandResult { stdout }
-    expect run_command("lookups meadow libbase.so.1")
-      == refusal("there's no program named libbase.so.1")
-  })
-}
-
-test "lookups follows the libraries' needs, and lists their imports too" with scenarios {
-  input = """
-    program app
-      needs a b
-      imports paint
-    library a
-      needs c a
-      exports draw
-      imports draw log
-    library b
-      needs d
-      exports log
-      imports paint
-    library c
-      needs e a
-      exports paint
-    library d
-      exports paint draw
-      imports draw gone
-    library e
-      needs b
-      imports log
-    """
-  with_tool(() => {
-    stdout = """
-      app: 7 lookups, 29 comparisons
-      Order: a, b, c, d, e
-
-        comparisons  filters  hashes  names  name   binds to   notes
-                  5        3       1      1  paint  c          hides d
-                  5        3       1      1  paint  c          imported by b; hides d
-                  5        5       0      0  gone   (missing)  imported by d
-                  4        2       1      1  log    b          imported by a
-                  4        2       1      1  log    b          imported by e
-                  3        1       1      1  draw   a          imported by a; hides d
-                  3        1       1      1  draw   a          imported by d; hides d
-
-      """
-    expect run_command("lookups - app", input: input) == CommandResult { stdout }
-  })
-}
-
-test "bindings shows what a library's imports bind to in each program" with scenarios {
-  with_tool(() => {
-    stdout = """
-      libz: 3 imports, 6 programs
-      Loaded by: viewer, trace, zip, bench, late, unzip
-
-        name       binds to   programs
-        malloc     libc       viewer, zip, late, unzip
-        malloc     libprof    trace, bench
-        memcpy     libc       (all)
-        crc_table  (missing)  viewer, zip, bench, unzip
-        crc_table  libtab     trace, late
-
-      """
-    expect run_command("bindings - libz", input: profiled) == CommandResult { stdout }
-    expect run_command("bindings - viewer", input: profiled)
-      == refusal("there's no library named viewer")
-  })
-}
-
-test "bindings has no rows for a library that nothing loads, or that imports nothing"
-    with scenarios {
-  no_programs = "library libz\nneeds libc\nimports malloc\nlibrary libc\nexports malloc\n"
-  with_tool(() => {
-    expect run_command("bindings - libz", input: no_programs)
-      == CommandResult { stdout: "libz: 1 import, 0 programs\nLoaded by: no programs\n\n" }
-    expect run_command("bindings - libc", input: no_programs + "program app\nneeds libz")
-      == CommandResult { stdout: "libc: 0 imports, 1 program\nLoaded by: app\n\n" }
-  })
-}
-
-test "section shows a library's layout" with scenarios {
-  with_tool(() => {
-    expect run_command("section meadow libpollen.so.2") == CommandResult {
-      stdout: """
-        libpollen.so.2: 6 exports in 60 bytes, words=1 buckets=3
-
-        Filter: 11 of 64 bits set, shift 6
-          word  bits
-             0  0400482001488380
-
-        Buckets: 2 of 3 in use
-          bucket  symbol  stored hash  name
-               0       1  e7307956     image_save
-                       2  cd4064ce     image_scale
-                       3  73db3ad6     image_rotate
-                       4  e7299e88     image_free
-                       5  11a67219     checksum
-               2       6  e72cdb87     image_load
-
-        """,
-    }
-  })
-}
-
-test "section --raw writes the bytes" with scenarios {
-  with_tool(() => {
-    header = "\u{1}\0\0\0\u{1}\0\0\0\u{1}\0\0\0\u{6}\0\0\0"
-    expect run_command("section - a --raw", input: "library a")
-      == CommandResult { stdout: header + "\0".repeat(12) }
-  })
-}
-
 test "a mistake is explained, and exits with 2" with scenarios {
   with_tool(() => {
     expect run_command("section x a") == refusal("\"x\": no such file or folder")
@@ -1129,27 +961,6 @@ test "a reader that goes away ends the tool with 141" with scenarios {
     expect process.wait_for_exit(1m) == 141
   })
 }
-
-// The claims stop at the text, so the tests below read it back and compare it with the model.
-
-fn unpadded(line: Str) -> Text { line.words().map(word => "{word}").join(" ") }
-
-// The paragraph of a report that begins with this title, by lines.
-fn paragraph(report: Str, title: Str) -> List<Text> {
-  found = report.split_text("\n\n").first_where(each => each.starts_with(title))
-    else panic("there's no {title}")
-  found.lines().map(line => unpadded(line))
-}
-
-fn number(cell: Str) -> Int {
-  cell.replace(",", "").to_int() else panic("{cell} isn't a number")
-}
-
-fn count_or_none(count: Int) -> Text {
-  if count == 0 { "none" } else { "{count}" }
-}
-
-fn library_list(picks: [Pick]) -> Text { picks.map(pick => "lib{pick}").join(", ") }
 
 fn finding_text(found: ModelFinding) -> Text {
   library = found.lookup.importer.map(pick => "lib{pick} in ") else ""
@@ -1325,71 +1136,5 @@ test "each row is worth its rebuild, or else says truly that the budget needs it
         if row.ends_with(needed) { expect bytes - column(row, 1) > budget.bytes }
       }
     }
-  })
-}
-
-test "the printed lookups match the model" (sample: Sample) with scenarios {
-  world = sample.each_world()
-  program = world.programs[1]
-  rows = world.lookups(program).sorted_by(lookup => -lookup.comparisons()).map(lookup => {
-    var notes = List<Text>()
-    if lookup.importer is some(pick) { notes.push("imported by lib{pick}") }
-    if not lookup.hidden.is_empty() { notes.push("hides {library_list(lookup.hidden)}") }
-    if not lookup.misled.is_empty() {
-      notes.push("got past the filter of {library_list(lookup.misled)}")
-    }
-
-    bound = lookup.library.map(pick => "lib{pick}") else "(missing)"
-    counts = "{lookup.comparisons()} {lookup.filters} {lookup.hashes} {lookup.names}"
-    unpadded("{counts} {spelling(lookup.word)} {bound} {notes.join("; ")}")
-  })
-
-  order = if program.needs.is_empty() { "no libraries" } else { library_list(world.order(program)) }
-
-  with_tool(() => {
-    lines = run_command("lookups - app1", input: world.manifest()).stdout
-      .lines()
-      .map(line => unpadded(line))
-    expect lines[1] == "Order: {order}"
-    expect lines[min(4, lines.size)..] == rows
-  })
-}
-
-fn program_list(programs: [Int]) -> Text { programs.map(at => "app{at}").join(", ") }
-
-test "the printed bindings match the model" (sample: Sample, library: Pick) with scenarios {
-  world = sample.each_world()
-  imports = Set.of(world.libraries[library].imports)
-  loaders = List
-    .filled_by(world.programs.size, at => at)
-    .filter(at => world.order(world.programs[at]).has(library))
-  var rows = List<Text>()
-  for word in imports {
-    var by_bound = Map<Text, List<Int>>()
-    for at, program in world.programs {
-      for lookup in world.lookups(program) {
-        if lookup.importer != library or lookup.word != word { continue }
-        by_bound.get_or_insert(lookup.library.map(pick => "lib{pick}") else "(missing)", [])
-          .push(at)
-      }
-    }
-
-    for bound, programs in by_bound {
-      rows.push(
-        "{spelling(word)} {bound} {if programs == loaders { "(all)" } else { program_list(programs) }}"
-      )
-    }
-  }
-
-  with_tool(() => {
-    shown = run_command("bindings - lib{library}", input: world.manifest())
-    lines = shown.stdout.lines().map(line => unpadded(line))
-    expect shown.exit_code == 0
-    expect lines[..3] == [
-      "lib{library}: {imports.size.with_noun("import")}, {loaders.size.with_noun("program")}",
-      "Loaded by: {if loaders.is_empty() { "no programs" } else { program_list(loaders) }}",
-      "",
-    ]
-    expect lines[min(4, lines.size)..] == rows
   })
 }
