@@ -2,7 +2,7 @@
 import server/scenarios { CommandResult, run_command }
 import ../main { refusal, with_tool }
 import ../worlds { ModelFinding, Sample, spelling }
-import ./printed { count_or_none, library_list, paragraph }
+import ./printed { count_or_none, name_list, paragraph }
 
 fn finding_text(found: ModelFinding) -> Text {
   library = found.lookup.importer.map(pick => "lib{pick} in ") else ""
@@ -222,7 +222,7 @@ test "the printed findings and the exit code match the model" (sample: Sample) w
   missing = world.missing().map(found => finding_text(found))
   hidden = world.hidden().map(found => {
     bound = found.lookup.library else panic("a name that hides another is bound")
-    "{finding_text(found)} from lib{bound} hides {library_list(found.lookup.hidden)}"
+    "{finding_text(found)} from lib{bound} hides {name_list("lib", found.lookup.hidden)}"
   })
 
   definitions = world.hidden().sum(found => found.lookup.hidden.size)

@@ -3,7 +3,7 @@ import server/scenarios { CommandResult, run_command }
 import ../main { with_tool }
 import ../worlds { Extra, Sample }
 import ./printed {
-  change_rows, column, count_or_none, expect_promises_kept, needed, noted_rows, paragraph,
+  ChangeRow, budget_note, change_rows, count_or_none, expect_promises_kept, paragraph,
 }
 
 // With bytes to spare, its changes save 69, 17, 10 and 0 comparisons.
@@ -414,7 +414,7 @@ test "--min-saving leaves nothing out at the least budget, and doesn't change a 
 
     // These are the two changes that lose comparisons.
     for row_end in ["buckets=67  words=1 buckets=1", "buckets=17   words=1 buckets=7"] {
-      expected.stdout = expected.stdout.replace(row_end, "{row_end}  needed for the budget")
+      expected.stdout = expected.stdout.replace(row_end, "{row_end}  {budget_note}")
     }
 
     expect run_command("audit meadow --budget {budget} --min-saving 0") == expected
@@ -459,19 +459,20 @@ test "--min-saving only takes rows out of the list, and what's left keeps its pr
       expect cut.stdout.cut_text("Budget").0 == whole.stdout.cut_text("Budget").0
       expect_promises_kept(world, budget.bytes, cut.stdout)
 
-      (all, listed) = (change_rows(whole.stdout), change_rows(cut.stdout))
+      all = change_rows(whole.stdout)
+      listed = change_rows(cut.stdout).map(row => ChangeRow { ..row, has_budget_note: false })
       expect paragraph(cut.stdout, "Suggested")[0]
         == "Suggested sizes: {count_or_none(listed.size)}"
-      large = all.filter(row => column(row, 0) >= least)
-      if world.bytes() + large.sum(row => column(row, 1)) <= budget.bytes {
+      large = all.filter(row => row.saved >= least)
+      if world.bytes() + large.sum(row => row.added) <= budget.bytes {
         expect listed == large
       } else {
         expect listed == all.filter(row => large.has(row) or listed.has(row))
-          or world.bytes() <= budget.bytes and listed == large.filter(row => column(row, 1) <= 0)
+          or world.bytes() <= budget.bytes and listed == large.filter(row => row.added <= 0)
       }
 
       if world.bytes() <= budget.bytes {
-        expect listed.is_empty() or listed.sum(row => column(row, 0)) >= least
+        expect listed.is_empty() or listed.sum(row => row.saved) >= least
       }
     }
   })
@@ -485,18 +486,18 @@ test "each row is worth its rebuild, or else says truly that the budget needs it
   budget = world.budget(Extra(extra.abs()))
   with_tool(() => {
     whole = run_command("audit - {budget.option()}", input: world.manifest()).stdout
-    expect not whole.contains(needed)
+    expect not whole.contains(budget_note)
     for least in [0, 1, 5] {
       report = run_command(
         "audit - {budget.option()} --min-saving {least}",
         input: world.manifest(),
       ).stdout
       expect not report.contains(" \n")
-      rows = noted_rows(report)
-      bytes = world.bytes() + rows.sum(row => column(row, 1))
+      rows = change_rows(report)
+      bytes = world.bytes() + rows.sum(row => row.added)
       for row in rows {
-        expect row.ends_with(needed) == (column(row, 0) < least)
-        if row.ends_with(needed) { expect bytes - column(row, 1) > budget.bytes }
+        expect row.has_budget_note == (row.saved < least)
+        if row.has_budget_note { expect bytes - row.added > budget.bytes }
       }
     }
   })

@@ -2,7 +2,7 @@
 import server/scenarios { CommandResult, run_command }
 import ../main { refusal, with_tool }
 import ../worlds { Pick, Sample, spelling }
-import ./printed { program_list, unpadded }
+import ./printed { bound_name, name_list, unpadded }
 
 test "bindings shows what a library's imports bind to in each program" with scenarios {
   with_tool(() => {
@@ -48,14 +48,13 @@ test "the printed bindings match the model" (sample: Sample, library: Pick) with
     for at, program in world.programs {
       for lookup in world.lookups(program) {
         if lookup.importer != library or lookup.word != word { continue }
-        by_bound.get_or_insert(lookup.library.map(pick => "lib{pick}") else "(missing)", [])
-          .push(at)
+        by_bound.get_or_insert(bound_name(lookup), []).push(at)
       }
     }
 
     for bound, programs in by_bound {
       rows.push(
-        "{spelling(word)} {bound} {if programs == loaders { "(all)" } else { program_list(programs) }}"
+        "{spelling(word)} {bound} {if programs == loaders { "(all)" } else { name_list("app", programs) }}"
       )
     }
   }
@@ -66,7 +65,7 @@ test "the printed bindings match the model" (sample: Sample, library: Pick) with
     expect shown.exit_code == 0
     expect lines[..3] == [
       "lib{library}: {imports.size.with_noun("import")}, {loaders.size.with_noun("program")}",
-      "Loaded by: {if loaders.is_empty() { "no programs" } else { program_list(loaders) }}",
+      "Loaded by: {if loaders.is_empty() { "no programs" } else { name_list("app", loaders) }}",
       "",
     ]
     expect lines[min(4, lines.size)..] == rows

@@ -2,7 +2,7 @@
 import server/scenarios { CommandResult, run_command }
 import ../main { refusal, with_tool }
 import ../worlds { Sample, spelling }
-import ./printed { library_list, unpadded }
+import ./printed { bound_name, name_list, unpadded }
 
 test "lookups explains each of a program's imports" with scenarios {
   with_tool(() => {
@@ -84,17 +84,21 @@ test "the printed lookups match the model" (sample: Sample) with scenarios {
   rows = world.lookups(program).sorted_by(lookup => -lookup.comparisons()).map(lookup => {
     var notes = List<Text>()
     if lookup.importer is some(pick) { notes.push("imported by lib{pick}") }
-    if not lookup.hidden.is_empty() { notes.push("hides {library_list(lookup.hidden)}") }
+    if not lookup.hidden.is_empty() { notes.push("hides {name_list("lib", lookup.hidden)}") }
     if not lookup.misled.is_empty() {
-      notes.push("got past the filter of {library_list(lookup.misled)}")
+      notes.push("got past the filter of {name_list("lib", lookup.misled)}")
     }
 
-    bound = lookup.library.map(pick => "lib{pick}") else "(missing)"
+    bound = bound_name(lookup)
     counts = "{lookup.comparisons()} {lookup.filters} {lookup.hashes} {lookup.names}"
     unpadded("{counts} {spelling(lookup.word)} {bound} {notes.join("; ")}")
   })
 
-  order = if program.needs.is_empty() { "no libraries" } else { library_list(world.order(program)) }
+  order = if program.needs.is_empty() {
+    "no libraries"
+  } else {
+    name_list("lib", world.order(program))
+  }
 
   with_tool(() => {
     lines = run_command("lookups - app1", input: world.manifest()).stdout

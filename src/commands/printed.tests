@@ -1,5 +1,5 @@
 // Reads a printed report back, and writes the model's answers as a report would.
-import ../worlds { ModelSizes, Pick, World }
+import ../worlds { ModelLookup, ModelSizes, World }
 
 pub fn unpadded(line: Str) -> Text { line.words().map(word => "{word}").join(" ") }
 
@@ -10,7 +10,7 @@ pub fn paragraph(report: Str, title: Str) -> List<Text> {
   found.lines().map(line => unpadded(line))
 }
 
-pub fn number(cell: Str) -> Int {
+fn number(cell: Str) -> Int {
   cell.replace(",", "").to_int() else panic("{cell} isn't a number")
 }
 
@@ -18,40 +18,66 @@ pub fn count_or_none(count: Int) -> Text {
   if count == 0 { "none" } else { "{count}" }
 }
 
-pub fn library_list(picks: [Pick]) -> Text { picks.map(pick => "lib{pick}").join(", ") }
-
-pub fn program_list(programs: [Int]) -> Text { programs.map(at => "app{at}").join(", ") }
-
-pub const needed = " needed for the budget"
-
-pub fn noted_rows(report: Str) -> List<Text> {
-  paragraph(report, "Suggested").filter(line => line.contains("="))
+// Lists the model's libraries or programs, as in "lib0, lib2".
+pub fn name_list<T: Shown>(prefix: Str, positions: [T]) -> Text {
+  positions.map(at => "{prefix}{at}").join(", ")
 }
 
-pub fn change_rows(report: Str) -> List<Text> {
-  noted_rows(report).map(row => "{row.trim_suffix(needed)}")
+// What a lookup binds to in the model.
+pub fn bound_name(lookup: ModelLookup) -> Text {
+  lookup.library.map(pick => "lib{pick}") else "(missing)"
 }
 
-pub fn column(row: Str, at: Size) -> Int { number(row.words().list()[at]) }
+pub const budget_note = "needed for the budget"
+
+// A row of the suggested sizes. `rate` is empty if the row has none.
+pub data ChangeRow {
+  saved: Int,
+  added: Int,
+  rate: Text,
+  library: Text,
+  today: ModelSizes,
+  suggested: ModelSizes,
+  has_budget_note: Bool,
+}
+
+pub fn change_rows(report: Str) -> List<ChangeRow> {
+  paragraph(report, "Suggested").filter(line => line.contains("=")).map(line => {
+    cells = line.trim_suffix(budget_note).words().list()
+    [library, old_words, old_buckets, words, buckets] =
+      cells.last_items(5) else panic("a row is short")
+    ChangeRow {
+      saved: number(cells[0]),
+      added: number(cells[1]),
+      rate: cells[2..cells.size - 5].join(" "),
+      library,
+      today: read_sizes(old_words, old_buckets),
+      suggested: read_sizes(words, buckets),
+      has_budget_note: line.ends_with(" {budget_note}"),
+    }
+  })
+}
+
+fn read_sizes(words: Str, buckets: Str) -> ModelSizes {
+  sizes = ModelSizes {
+    order: u64(number(words.trim_prefix("words="))).trailing_zeros(),
+    buckets: number(buckets.trim_prefix("buckets=")),
+  }
+
+  expect "{words} {buckets}" == "words={1 << sizes.order} buckets={sizes.buckets}"
+  sizes
+}
 
 // Makes just the changes that a report lists, and compares each row and the totals with the model.
 pub fn expect_promises_kept(world: World, budget: Int, report: Str) {
   var after = copy world
   for row in change_rows(report) {
-    cells = row.words().list()
-    [name, old_words, old_buckets, words, buckets] =
-      cells.last_items(5) else panic("a row is short")
-    library = number(name.trim_prefix("lib"))
+    library = number(row.library.trim_prefix("lib"))
     before = copy after
-    current = before.libraries[library].sizes
-    expect "{old_words} {old_buckets}" == "words={1 << current.order} buckets={current.buckets}"
-    after.libraries[library].sizes = ModelSizes {
-      order: u64(number(words.trim_prefix("words="))).trailing_zeros(),
-      buckets: number(buckets.trim_prefix("buckets=")),
-    }
-
-    expect number(cells[0]) == before.comparisons() - after.comparisons()
-    expect number(cells[1]) == after.bytes() - before.bytes()
+    after.libraries[library].sizes = row.suggested
+    expect row.today == before.libraries[library].sizes
+    expect row.saved == before.comparisons() - after.comparisons()
+    expect row.added == after.bytes() - before.bytes()
   }
 
   expect after.bytes() <= budget
