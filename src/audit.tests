@@ -14,14 +14,6 @@ test "the findings match the model" (sample: Sample) {
   missing = world.missing().map(found => model_line(found))
   hidden = world.hidden()
     .map(found => "{model_line(found)} {found.lookup.library else -1} {found.lookup.hidden}")
-  var costs = Map<Text, (Int, Int)>()
-  for program in world.programs {
-    for lookup in world.lookups(program) {
-      name = spelling(lookup.word)
-      (lookups, comparisons) = costs.get(name) else (0, 0)
-      costs[name] = (lookups + 1, comparisons + lookup.comparisons())
-    }
-  }
 
   text = world.manifest()
   Replayed { distribution, sections, startups } = replayed(text)
@@ -32,10 +24,7 @@ test "the findings match the model" (sample: Sample) {
     "{real_line(distribution, line, line.finding.wanted)} {line.finding.bound} {line.finding.hidden}"
   }) == hidden
 
-  expect slowest_names(distribution, startups).map(each => {
-    "{distribution.names.spelling(each.name)} {(each.lookups, each.comparisons)}"
-  })
-    == costs.entry_list()
-      .sorted_by(entry => -entry.value.1)
-      .map(entry => "{entry.key} {entry.value}")
+  expect slowest_names(distribution, startups).map(cost => {
+    "{distribution.names.spelling(cost.name)} {cost.lookups} {cost.comparisons}"
+  }) == world.name_costs().map(cost => "{spelling(cost.word)} {cost.lookups} {cost.comparisons}")
 }

@@ -141,6 +141,22 @@ fn ModelLookup.ends_as(self, other: ModelLookup) -> Bool {
     and @hidden == other.hidden
 }
 
+pub data ModelNameCost { word: Word, lookups: Int = 0, comparisons: Int = 0 }
+
+// Every name that's looked up, with the costliest first.
+pub fn World.name_costs(self) -> List<ModelNameCost> {
+  var costs = Map<Word, ModelNameCost>()
+  for program in @programs {
+    for lookup in @lookups(program) {
+      edit cost = costs.get_or_insert(lookup.word, ModelNameCost { word: lookup.word })
+      cost.lookups += 1
+      cost.comparisons += lookup.comparisons()
+    }
+  }
+
+  costs.values().sorted_by(cost => -cost.comparisons)
+}
+
 // A section has a 16-byte header, 8 bytes for each word, and 4 for each bucket and each export.
 pub fn World.bytes(self) -> Int {
   @libraries.sum(library => {

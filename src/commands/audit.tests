@@ -258,3 +258,22 @@ test "the printed ranking of programs matches the model" (sample: Sample) with s
       == rows.sorted_by(row => -row.0).map(row => row.1)
   })
 }
+
+test "the printed summary and ranking of names match the model" (sample: Sample) with scenarios {
+  world = sample.each_world()
+  costs = world.name_costs()
+  rows = costs.map(cost => "{cost.comparisons.with_commas()} {cost.lookups} {spelling(cost.word)}")
+  lookups = costs.sum(cost => cost.lookups).with_noun("lookup")
+  summary = "4 libraries, 3 programs, {lookups}, {world.comparisons().with_noun("comparison")}\n"
+  with_tool(() => {
+    for top in [1, 12] {
+      report = run_command("audit - --top {top}", input: world.manifest()).stdout
+      expect report.starts_with(summary)
+
+      lines = paragraph(report, "Slowest names")
+      shown = if top < rows.size { "{top} of " } else { "" }
+      expect lines[0] == "Slowest names: {shown}{count_or_none(rows.size)}"
+      expect lines[min(2, lines.size)..] == rows.first_items(top)
+    }
+  })
+}
