@@ -3,7 +3,7 @@
 import server/scenarios { CommandResult, run_command, start_command }
 import ./commands/printed { paragraph }
 
-const meadow: [u8] = embed "../examples/meadow.txt"
+pub const meadow: [u8] = embed "../examples/meadow.txt"
 const profiled: [u8] = embed "../examples/profiled.txt"
 
 // The machine has the manifests of examples/, as the files meadow and profiled.

@@ -1,6 +1,6 @@
 // The option --min-saving of `audit`.
 import server/scenarios { CommandResult, run_command }
-import ../main { with_tool }
+import ../main { meadow, with_tool }
 import ../worlds { Extra, Sample }
 import ./printed {
   ChangeRow, budget_note, change_rows, count_or_none, expect_promises_kept, paragraph,
@@ -30,28 +30,12 @@ const uneven = """
 
   """
 
-// Audits `uneven`, and checks that the options change nothing before the budget.
-fn expect_advice(options: Str, advice: Str) {
-  start = """
-    4 libraries, 2 programs, 17 lookups, 161 comparisons
-
-    Slowest programs: 1 of 2
-      comparisons  filters  hashes  names  lookups  program
-               96       20      64     12       10  viewer
-
-    Slowest names: 1 of 11
-      comparisons  lookups  name
-               28        2  ui11
-
-    Missing names: none
-
-    Hidden definitions: none
-
-
-    """
+// The report has to end with `advice`, and to begin as it does without the option.
+fn expect_advice(manifest: [u8], options: Str, min_saving: Int, advice: Str, exit_code: Int = 0) {
   with_tool(() => {
-    expect run_command("audit - --top 1 {options}", input: uneven)
-      == CommandResult { stdout: start + advice }
+    start = run_command("audit - {options}", input: manifest).stdout.cut_text("Budget").0
+    expect run_command("audit - {options} --min-saving {min_saving}", input: manifest)
+      == CommandResult { exit_code, stdout: "{start}{advice}" }
   })
 }
 
@@ -111,7 +95,7 @@ test "a change that saves one less than --min-saving is left out" with scenarios
          69    +64      1.08  libui    words=1 buckets=1  words=1 buckets=17
 
     """
-  expect_advice("--budget 600 --min-saving 18", advice)
+  expect_advice(uneven, "--budget 600", 18, advice)
 }
 
 test "--min-saving 0 keeps a change that saves nothing" with scenarios {
@@ -129,7 +113,7 @@ test "--min-saving 0 keeps a change that saves nothing" with scenarios {
          10    +24      0.42  libnet   words=1 buckets=1  words=1 buckets=7
 
     """
-  expect_advice("--budget 600 --min-saving 0", advice)
+  expect_advice(uneven, "--budget 600", 0, advice)
 }
 
 test "--min-saving can leave no changes" with scenarios {
@@ -142,7 +126,7 @@ test "--min-saving can leave no changes" with scenarios {
     Suggested sizes: none
 
     """
-  expect_advice("--min-saving 51", advice)
+  expect_advice(uneven, "", 51, advice)
 }
 
 test "the bytes of a change that's left out aren't given to another" with scenarios {
@@ -157,7 +141,7 @@ test "the bytes of a change that's left out aren't given to another" with scenar
          64    +40      1.60  libui    words=1 buckets=1  words=1 buckets=11
 
     """
-  expect_advice("--budget 312 --min-saving 20", advice)
+  expect_advice(uneven, "--budget 312", 20, advice)
 }
 
 test "--min-saving leaves the findings and the exit code alone" with scenarios {
@@ -198,21 +182,19 @@ test "--min-saving leaves the findings and the exit code alone" with scenarios {
 }
 
 test "--min-saving keeps a small change that pays for a large one" with scenarios {
-  with_tool(() => {
-    expected = """
-      Budget: 896 bytes
-                   bytes  comparisons
-        today        896          463
-        suggested    672          232
+  advice = """
+    Budget: 896 bytes
+                 bytes  comparisons
+      today        896          463
+      suggested    672          232
 
-      Suggested sizes: 2
-        saved  bytes  per byte  library        today                suggested
-            0   -376            libchirp.so.1  words=16 buckets=67  words=1 buckets=3   needed for the budget
-          231   +152      1.52  libpetal.so.4  words=1 buckets=1    words=2 buckets=37
+    Suggested sizes: 2
+      saved  bytes  per byte  library        today                suggested
+          0   -376            libchirp.so.1  words=16 buckets=67  words=1 buckets=3   needed for the budget
+        231   +152      1.52  libpetal.so.4  words=1 buckets=1    words=2 buckets=37
 
-      """
-    expect run_command("audit meadow --min-saving 100").stdout.ends_with(expected)
-  })
+    """
+  expect_advice(meadow, "", 100, advice, exit_code: 1)
 }
 
 test "--min-saving keeps the fewest small changes, and says why they're there" with scenarios {
@@ -239,35 +221,19 @@ test "--min-saving keeps the fewest small changes, and says why they're there" w
       needs liba libb libc libd libe libf
       imports c0 c1 c2 c3 c4 d0 d1 d2 d3 f0 f2 f4 f5 f6 f7
     """
-  with_tool(() => {
-    stdout = """
-      6 libraries, 1 program, 15 lookups, 116 comparisons
+  advice = """
+    Budget: 308 bytes
+                 bytes  comparisons
+      today        308          116
+      suggested    308          105
 
-      Slowest programs: 1
-        comparisons  filters  hashes  names  lookups  program
-                116       67      31     18       15  app
+    Suggested sizes: 2
+      saved  bytes  per byte  library  today               suggested
+         12    +16      0.75  libc     words=1 buckets=1   words=1 buckets=5
+         -1    -16            libf     words=1 buckets=11  words=1 buckets=7  needed for the budget
 
-      Slowest names: 1 of 15
-        comparisons  lookups  name
-                  9        1  c3
-
-      Missing names: none
-
-      Hidden definitions: none
-
-      Budget: 308 bytes
-                   bytes  comparisons
-        today        308          116
-        suggested    308          105
-
-      Suggested sizes: 2
-        saved  bytes  per byte  library  today               suggested
-           12    +16      0.75  libc     words=1 buckets=1   words=1 buckets=5
-           -1    -16            libf     words=1 buckets=11  words=1 buckets=7  needed for the budget
-
-      """
-    expect run_command("audit - --top 1 --min-saving 10", input: input) == CommandResult { stdout }
-  })
+    """
+  expect_advice(input, "", 10, advice)
 }
 
 test "the last small change that the budget needs is the one that saves the most" with scenarios {
@@ -285,36 +251,19 @@ test "the last small change that the budget needs is the one that saves the most
       needs liba libb libc
       imports b0 b1 b2
     """
-  with_tool(() => {
-    stdout = """
-      3 libraries, 1 program, 3 lookups, 13 comparisons
+  advice = """
+    Budget: 132 bytes
+                 bytes  comparisons
+      today        148           13
+      suggested    132           12
 
-      Slowest programs: 1
-        comparisons  filters  hashes  names  lookups  program
-                 13        6       4      3        3  app
+    Suggested sizes: 2
+      saved  bytes  per byte  library  today              suggested
+          1     -4            libb     words=2 buckets=2  words=1 buckets=3  needed for the budget
+          0    -12            liba     words=1 buckets=4  words=1 buckets=1  needed for the budget
 
-      Slowest names: 1 of 3
-        comparisons  lookups  name
-                  5        1  b2
-
-      Missing names: none
-
-      Hidden definitions: none
-
-      Budget: 132 bytes
-                   bytes  comparisons
-        today        148           13
-        suggested    132           12
-
-      Suggested sizes: 2
-        saved  bytes  per byte  library  today              suggested
-            1     -4            libb     words=2 buckets=2  words=1 buckets=3  needed for the budget
-            0    -12            liba     words=1 buckets=4  words=1 buckets=1  needed for the budget
-
-      """
-    expect run_command("audit - --budget 132 --top 1 --min-saving 50", input: input)
-      == CommandResult { stdout }
-  })
+    """
+  expect_advice(input, "--budget 132", 50, advice)
 }
 
 test "--min-saving lists nothing if paying for a change would undo its saving" with scenarios {
@@ -329,32 +278,16 @@ test "--min-saving lists nothing if paying for a change would undo its saving" w
       needs l0 l1
       imports a0 a2 a3 b0 b1
     """
-  with_tool(() => {
-    stdout = """
-      2 libraries, 1 program, 5 lookups, 18 comparisons
+  advice = """
+    Budget: 96 bytes
+                 bytes  comparisons
+      today         96           18
+      suggested     96           18
 
-      Slowest programs: 1
-        comparisons  filters  hashes  names  lookups  program
-                 18        7       6      5        5  p
+    Suggested sizes: none
 
-      Slowest names: 1 of 5
-        comparisons  lookups  name
-                  5        1  b1
-
-      Missing names: none
-
-      Hidden definitions: none
-
-      Budget: 96 bytes
-                   bytes  comparisons
-        today         96           18
-        suggested     96           18
-
-      Suggested sizes: none
-
-      """
-    expect run_command("audit - --top 1 --min-saving 1", input: input) == CommandResult { stdout }
-  })
+    """
+  expect_advice(input, "", 1, advice)
 }
 
 test "if the list would save too little, just the large changes that add no bytes stay"
@@ -376,34 +309,18 @@ test "if the list would save too little, just the large changes that add no byte
       needs liba libb libc libf
       imports kill fill write play lock mix pan exec send sum map stat hash draw
     """
-  with_tool(() => {
-    stdout = """
-      4 libraries, 1 program, 14 lookups, 75 comparisons
+  advice = """
+    Budget: 200 bytes
+                 bytes  comparisons
+      today        200           75
+      suggested    200           70
 
-      Slowest programs: 1
-        comparisons  filters  hashes  names  lookups  program
-                 75       34      27     14       14  app
+    Suggested sizes: 1
+      saved  bytes  per byte  library  today              suggested
+          5      0            liba     words=2 buckets=1  words=1 buckets=3
 
-      Slowest names: 1 of 14
-        comparisons  lookups  name
-                  7        1  exec
-
-      Missing names: none
-
-      Hidden definitions: none
-
-      Budget: 200 bytes
-                   bytes  comparisons
-        today        200           75
-        suggested    200           70
-
-      Suggested sizes: 1
-        saved  bytes  per byte  library  today              suggested
-            5      0            liba     words=2 buckets=1  words=1 buckets=3
-
-      """
-    expect run_command("audit - --top 1 --min-saving 5", input: input) == CommandResult { stdout }
-  })
+    """
+  expect_advice(input, "", 5, advice)
 }
 
 test "--min-saving leaves nothing out at the least budget, and doesn't change a refusal"
