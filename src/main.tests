@@ -48,6 +48,22 @@ test "a mistake is explained, and exits with 2" with scenarios {
   })
 }
 
+test "a mistake anywhere in the manifest is refused, with its line" with scenarios {
+  lone_cr = "library libc\nprogram app\n  needs libc # the C library\r  imports gone\n"
+  twice = "program app\n  needs libgone\nlibrary libc\nlibrary libc\n"
+  six_words = "library libc\n  exports malloc\n  sizes words=6 buckets=1\n"
+  escape = "library libc\nprogram app\n  needs libc\u{1b}[2J\n"
+  with_tool(() => {
+    expect run_command("audit -", input: lone_cr)
+      == refusal("line 3: lines have to end with LF or CR LF")
+    expect run_command("audit -", input: twice) == refusal("line 4: library libc is declared twice")
+    expect run_command("section - libc", input: six_words)
+      == refusal("line 3: words has to be a power of two from 1 to 1048576")
+    expect run_command("bindings - libc", input: escape)
+      == refusal("line 3: a name has a control character")
+  })
+}
+
 test "needing an undeclared library is a mistake, even in a library that nothing loads"
     with scenarios {
   input = "program app\nneeds libc\nlibrary libidle\nneeds libc libgone\nlibrary libc\n"

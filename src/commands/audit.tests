@@ -66,6 +66,52 @@ test "audit ranks the slowest, lists what's missing or hidden, and suggests size
   })
 }
 
+test "--top 0 empties the rankings, and leaves the findings and the changes" with scenarios {
+  input = """
+    library a
+      exports log open
+    library b
+      exports log
+    library c
+      exports log close
+    program app
+      needs a b c
+      imports log close gone
+    program tool
+      needs c
+      imports log lost
+    """
+  with_tool(() => {
+    stdout = """
+      3 libraries, 2 programs, 5 lookups, 16 comparisons
+
+      Slowest programs: 0 of 2
+
+      Slowest names: 0 of 4
+
+      Missing names: 2
+        app: gone
+        tool: lost
+
+      Hidden definitions: 2
+        app: log from a hides b, c
+
+      Budget: 116 bytes
+                   bytes  comparisons
+        today        116           16
+        suggested    104           16
+
+      Suggested sizes: 3
+        saved  bytes  per byte  library  today              suggested
+            0     -4            a        words=1 buckets=2  words=1 buckets=1
+            0     -4            b        words=1 buckets=2  words=1 buckets=1
+            0     -4            c        words=1 buckets=2  words=1 buckets=1
+
+      """
+    expect run_command("audit - --top 0", input: input) == CommandResult { exit_code: 1, stdout }
+  })
+}
+
 test "one line stands for all the programs in which a library's import has the same outcome"
     with scenarios {
   with_tool(() => {

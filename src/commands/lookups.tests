@@ -76,6 +76,39 @@ test "lookups follows the libraries' needs, and lists their imports too" with sc
   })
 }
 
+test "lookups counts a repeat once, and notes a filter that an equal hash got past" with scenarios {
+  input =
+    "library first\r\n\texports\tbA bA\r\nlibrary second\r\n\texports ab open\r\n\texports ab\r\n"
+      + "program app\r\n\tneeds first second first\r\n\timports ab open ab\r\n"
+  with_tool(() => {
+    stdout = """
+      app: 2 lookups, 10 comparisons
+      Order: first, second
+
+        comparisons  filters  hashes  names  name  binds to  notes
+                  6        2       2      2  ab    second    got past the filter of first
+                  4        2       1      1  open  second
+
+      """
+    expect run_command("lookups - app", input: input) == CommandResult { stdout }
+  })
+}
+
+test "a program that needs no libraries finds nothing, at no cost" with scenarios {
+  input = "library libc\n  exports malloc\nprogram lone\n  imports malloc\n"
+  with_tool(() => {
+    stdout = """
+      lone: 1 lookup, 0 comparisons
+      Order: no libraries
+
+        comparisons  filters  hashes  names  name    binds to   notes
+                  0        0       0      0  malloc  (missing)
+
+      """
+    expect run_command("lookups - lone", input: input) == CommandResult { stdout }
+  })
+}
+
 // The claims stop at the text, so the tests below read it back and compare it with the model.
 
 test "the printed lookups match the model" (sample: Sample) with scenarios {

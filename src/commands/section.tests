@@ -26,6 +26,23 @@ test "section shows a library's layout" with scenarios {
   })
 }
 
+test "section lists no symbols for a library with no exports" with scenarios {
+  input = "library libempty\n"
+  with_tool(() => {
+    stdout = """
+      libempty: 0 exports in 28 bytes, words=1 buckets=1
+
+      Filter: 0 of 64 bits set, shift 6
+        word  bits
+           0  0000000000000000
+
+      Buckets: 0 of 1 in use
+
+      """
+    expect run_command("section - libempty", input: input) == CommandResult { stdout }
+  })
+}
+
 test "section --raw writes the bytes" with scenarios {
   with_tool(() => {
     header = "\u{1}\0\0\0\u{1}\0\0\0\u{1}\0\0\0\u{6}\0\0\0"
