@@ -7,6 +7,7 @@ import ./audit
 import ./bindings { Bindings }
 import ./loader { imports_of }
 import ./manifest { Manifest }
+import ./mistakes { BadLine }
 import ./plan { bytes_of, comparisons_of }
 import ./rebuilds { MinSaving, without_small_changes }
 import ./replay
@@ -46,7 +47,7 @@ fn main() -> u8 {
   run(command) catch e {
     message = match e {
       Refused(refused) => refused.message
-      manifest.BadLine(bad) => "{bad}"
+      BadLine(bad) => "{bad}"
       io.Error(failure) => "{failure}"
     }
 

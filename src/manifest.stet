@@ -1,9 +1,11 @@
 // Reads the text that lists a distribution's libraries and programs. README.md gives its format.
-import ./filter { Order, max_order }
+import ./filter { Order }
 import ./loader { imports_of }
+import ./mistakes { BadLine, Problem }
+import ./name_rules { check_name, check_symbol, is_symbol, is_visible }
 import ./names { Name, Names, has_no_repeats }
 import ./order { is_load_order, load_order }
-import ./sizes { BucketCount, Sizes, max_buckets }
+import ./sizes { BucketCount, Sizes }
 
 // Here and in a Program, other libraries are given by their positions in the manifest.
 pub data Library {
@@ -54,71 +56,12 @@ pub spec fn is_name_list(names: Names, listed: [Name]) -> Bool {
     and every name in listed { names.has(name) and is_symbol(names.spelling(name)) }
 }
 
-// A version would make one symbol look like several.
-spec fn is_symbol(spelling: Str) -> Bool { is_visible(spelling) and not spelling.has('@') }
-
-spec fn is_visible(name: Str) -> Bool {
-  every char in name.chars { not is_invisible(char) }
-}
-
-// A reader would take one of these for the gap between two names, or wouldn't see it at all.
-fn is_invisible(char: Char) -> Bool {
-  char.is_space() or char is '\u{ad}' | '\u{200b}'..='\u{200d}' | '\u{2060}' | '\u{feff}'
-}
-
 pub spec fn is_order(order: [Size], libraries: Int) -> Bool {
   order.all_distinct(library => library) and every library in order { library < libraries }
 }
 
 // The sizes that each library has today.
 pub fn Manifest.sizes(self) -> List<Sizes> { @libraries.map(library => library.sizes) }
-
-pub data BadLine { number: Int, problem: Problem }
-
-pub type Problem =
-  | not_utf8
-  | bad_line_ending
-  | control_character
-  | invisible_character(Char)
-  | versioned(Text)
-  | unknown_keyword(Text)
-  | needs_one_name(Text)
-  | declared_twice(Text)
-  | outside_library(Text)
-  | outside_block(Text)
-  | unknown_library(Text)
-  | bad_sizes
-  | bad_words
-  | bad_buckets
-  | sizes_twice
-  | too_many_names
-
-pub BadLine is Shown {
-  fn text(self) -> Text {
-    message = match @problem {
-      :not_utf8 => "it isn't UTF-8"
-      :bad_line_ending => "lines have to end with LF or CR LF"
-      :control_character => "a name has a control character"
-      :invisible_character(char) =>
-        "a name has an invisible character, U+{Int(char).hex(4).upper_ascii()}"
-      :versioned(name) => "{name} has a version, so list only what's before the @"
-      :unknown_keyword(word) =>
-        "expected library, exports, sizes, program, needs or imports, but found {word}"
-      :needs_one_name(keyword) => "{keyword} takes exactly one name"
-      :declared_twice(what) => "{what} is declared twice"
-      :outside_library(keyword) => "{keyword} belongs under a library"
-      :outside_block(keyword) => "{keyword} belongs under a library or a program"
-      :unknown_library(name) => "there's no library named {name}"
-      :bad_sizes => "expected sizes words=N buckets=N"
-      :bad_words => "words has to be a power of two from 1 to {1 << max_order}"
-      :bad_buckets => "buckets has to be from 1 to {max_buckets}"
-      :sizes_twice => "this library already has sizes"
-      :too_many_names => "there are more names than ELF can number"
-    }
-
-    "line {@number}: {message}"
-  }
-}
 
 pub fn parse(input: [u8]) -> Manifest fails BadLine {
   var parser = Parser { names: Names.new() }, number = 0, words = List<Str>()
@@ -162,6 +105,9 @@ type Need { library: Str, line: Int }
 // A library may import a name that it exports, so repeats are looked for in each list by itself.
 type Listing = exports | imports
 
+// This is in `last_listed` until some block has listed the name.
+const no_block = -1
+
 type Parser {
   names: Names,
   libraries: Map<Text, LibraryDraft> = Map(),
@@ -170,7 +116,8 @@ type Parser {
   block_name: Text = "",
   block_line: Int = 0,
 
-  // For each name and each Listing, the `block_line` of the last block that had it there.
+  // For each symbol that has been checked, by its id, and each Listing: the `block_line` of the
+  // last block that had it there.
   last_listed: List<[Int; 2]> = [],
 }
   claim every name, _ in @libraries { is_visible(name) }
@@ -267,10 +214,13 @@ fn Parser.new_in_block(edit self, listing: Listing, words: [Str]) -> List<Name> 
     invariant every name in listed { @is_marked(listing, name) }
 
     name = @names.intern(word) else fail Problem.too_many_names
-    if name.id == @last_listed.size {
-      check_name(word)
-      if word.has('@') { fail Problem.versioned(word) }
-      @last_listed.push([-1, -1])
+
+    // Ids are given out in turn, so only a new spelling has the one just past `last_listed`. The
+    // check goes by the spelling alone, and a failure ends the parse, so once is enough.
+    is_first_mention = name.id == @last_listed.size
+    if is_first_mention {
+      check_symbol(word)
+      @last_listed.push([no_block, no_block])
     }
 
     last = replace(edit @last_listed[name.id][Int(listing)], @block_line)
@@ -351,19 +301,4 @@ fn parse_sizes(words: [Str]) -> Sizes fails Problem {
   order = Order.of(word_count.trailing_zeros()) else fail Problem.bad_words
   bucket_count = bucket_digits.parse_digits(10) else fail Problem.bad_buckets
   Sizes { order, buckets: BucketCount.of(bucket_count) else fail Problem.bad_buckets }
-}
-
-fn check_name(name: Str) fails Problem {
-  claim if succeeds { is_visible(name) }
-
-  // Reports print names as they are, so none may hold anything that would control a terminal.
-  for char in name.chars {
-    if char.is_unsafe_to_print() { fail Problem.control_character }
-  }
-
-  for char in name.chars {
-    invariant is_visible(name) == is_visible(_rest)
-
-    if is_invisible(char) { fail Problem.invisible_character(char) }
-  }
 }

@@ -1,3 +1,4 @@
+import ./name_rules { invisible_codes }
 import ./worlds { Picks, Words, World, spelling }
 
 fn spellings(manifest: Manifest, listed: [Name]) -> Text {
@@ -159,13 +160,6 @@ test complaint {
   "library a\nexports x # was x@@V1"  => "none"
 }
 
-// Unicode's spaces, apart from those in ASCII and those that end a line, and then the characters
-// that have no width.
-const invisible_codes: List<Text> = [
-  "00A0", "1680", "2000", "2001", "2002", "2003", "2004", "2005", "2006", "2007", "2008", "2009",
-  "200A", "202F", "205F", "3000", "00AD", "200B", "200C", "200D", "2060", "FEFF",
-]
-
 test "an invisible character is refused in every kind of name, and in any part of it" {
   code = invisible_codes[each(0..invisible_codes.size)]
   char = Char.of(u32(code.parse_digits(16) else panic("it's hex"))) else panic("it's a character")
@@ -178,17 +172,6 @@ test "an invisible character is refused in every kind of name, and in any part o
       }
     }
   }
-}
-
-test "no other character counts as invisible" {
-  var found = List<Text>()
-  for code in 0..=0x10_ffff {
-    if Char.of(u32(code)) is some(char) and is_invisible(char) {
-      if char != ' ' and not char.is_unsafe_to_print() { found.push(code.hex(4).upper_ascii()) }
-    }
-  }
-
-  expect found == invisible_codes.sorted()
 }
 
 // Within a name, a control character comes first, then the first invisible one, then a version.
