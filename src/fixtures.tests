@@ -3,6 +3,7 @@
 import ./advice { Advice }
 import ./forecast { Choice }
 import ./manifest { Manifest }
+import ./parser
 import ./replay { Replay, Startup }
 import ./section { Section }
 import ./sizes { Sizes }
@@ -11,7 +12,7 @@ pub data Replayed { distribution: Manifest, sections: List<Section>, startups: L
 
 // Reads a manifest, and replays its lookups at today's sizes.
 pub fn replayed(text: Str) -> Replayed {
-  distribution = manifest.parse(text)
+  distribution = parser.parse(text)
   Replay { sections, startups } =
     replay.run(distribution.libraries, distribution.sizes(), distribution.programs)
   Replayed { distribution, sections, startups }

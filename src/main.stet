@@ -8,6 +8,7 @@ import ./bindings { Bindings }
 import ./loader { imports_of }
 import ./manifest { Manifest }
 import ./mistakes { BadLine }
+import ./parser
 import ./plan { bytes_of, comparisons_of }
 import ./rebuilds { MinSaving, without_small_changes }
 import ./replay
@@ -67,7 +68,7 @@ fn run(command: Command) -> u8 {
 
 fn with_manifest<E>(file: cli.FileOrDash, action: fn(Manifest) -> u8 fails E) -> u8 {
   input = io.reader_or_stdin(file.path()).read_all()
-  action(manifest.parse(input))
+  action(parser.parse(input))
 }
 
 // Returns 1 if a name is missing or a definition is hidden.

@@ -1,4 +1,4 @@
-import ./manifest
+import ./parser
 import ./worlds { Sample }
 
 // The order of a program with these needs. Each of `libraries` is a name and then its needs.
@@ -9,7 +9,7 @@ fn order_of(needs: Str, libraries: Str) -> Text {
     text.add("library {name}\nneeds {needed else ""}\n")
   }
 
-  distribution = manifest.parse(text)
+  distribution = parser.parse(text)
   distribution.programs[0].order.map(at => distribution.libraries[at].name).join(" ")
 }
 
@@ -32,7 +32,7 @@ test "a long chain of needs is followed to its end" {
 test "orders match the model" (sample: Sample) {
   world = sample.each_world()
   text = world.manifest()
-  for at, program in manifest.parse(text).programs {
+  for at, program in parser.parse(text).programs {
     expect program.order == world.order(world.programs[at]).map(pick => Size(pick))
   }
 }
