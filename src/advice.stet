@@ -1,7 +1,8 @@
 // Suggests sizes for every library.
+import ./entries { Library }
 import ./forecast { Choice, forecast_all }
 import ./loader { library_cost, section_bytes, total_by_library, total_cost }
-import ./manifest { Library, Manifest }
+import ./manifest { Manifest }
 import ./plan {
   BudgetTooSmall, bytes_of, choose, comparisons_of, least_bytes, total_bytes, total_comparisons,
 }

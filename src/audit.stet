@@ -1,10 +1,11 @@
 // Finds the imports that go wrong, and the names that cost the most to look up.
 import parallel
+import ./entries { Import }
 import ./findings { Findings, Line, reports }
 import ./loader { exporters, first_exporter_is_bound, imports_of }
-import ./manifest { Import, Manifest }
+import ./manifest { Manifest }
 import ./names { Name }
-import ./replay { Startup, are_bound, are_built, hidden_by }
+import ./replay { Startup, all_imports, are_bound, are_built, hidden_by }
 import ./section { Section }
 
 // Libraries are given by their positions in the manifest.
@@ -105,7 +106,7 @@ pub fn missing_names(distribution: Manifest, startups: [Startup]) -> List<Line<I
     }
 
     spec earlier = missing.lines
-    for at, wanted in distribution.programs[program].all_imports(distribution.libraries) {
+    for at, wanted in all_imports(distribution.libraries, distribution.programs[program]) {
       invariant every other: Size {
         every each: Import {
           reports(missing.lines, other, each)
@@ -180,7 +181,7 @@ fn hidden_from(
 
   order = distribution.programs[program].order
   var found = List<Hidden>()
-  for at, wanted in distribution.programs[program].all_imports(distribution.libraries) {
+  for at, wanted in all_imports(distribution.libraries, distribution.programs[program]) {
     invariant every each: Hidden {
       found.has(each)
         == (imports(distribution, program)[..at].has(each.wanted)

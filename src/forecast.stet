@@ -8,12 +8,13 @@ part proofs/forecast, proofs/tallies, proofs/traffic
 
 import parallel
 import sorted/numbers { sort_u32s }
+import ./entries { Library, is_order }
 import ./filter { Filter, Order, max_order }
 import ./loader {
   binding, is_among, library_cost, looked_up, meeting_cost, reaching, search_cost, searched,
   searches_of, section_bytes,
 }
-import ./manifest { Library, Manifest, is_order }
+import ./manifest { Manifest }
 import ./names { Name, has_no_repeats }
 import ./replay { Startup, are_bound }
 import ./section { bucket_of }

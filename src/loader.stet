@@ -1,8 +1,8 @@
 // What a loader does, said as plainly as possible. Claims use these, and they're never run.
 part proofs/loader
 
+import ./entries { Import, Library, Program, is_order }
 import ./filter { Order }
-import ./manifest { Import, Library, Program, is_order }
 import ./names { Name }
 import ./sizes { BucketCount, Sizes }
 

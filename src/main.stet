@@ -165,7 +165,7 @@ fn show_lookups(distribution: Manifest, name: Str) -> u8 {
     else fail Refused { message: "there's no program named {name}" }
 
   sections = replay.build_sections(distribution.libraries, distribution.sizes())
-  traces = program.all_imports(distribution.libraries)
+  traces = replay.all_imports(distribution.libraries, program)
     .map(wanted => replay.trace_lookup(sections, program.order, wanted))
   print(report.lookups(distribution, program, traces))
   0

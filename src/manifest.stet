@@ -1,38 +1,9 @@
 // A distribution's libraries and programs, and what always holds of them once they've been read.
-import ./loader { imports_of }
+import ./entries { Library, Program, is_order }
 import ./name_rules { is_symbol, is_visible }
 import ./names { Name, Names, has_no_repeats }
 import ./order { is_load_order }
 import ./sizes { Sizes }
-
-// Here and in a Program, other libraries are given by their positions in the manifest.
-pub data Library {
-  name: Text,
-  exports: List<Name>,
-  sizes: Sizes,
-  needs: List<Size>,
-  imports: List<Name>,
-}
-
-pub fn Library.least_sizes(self) -> Sizes { Sizes.least(@exports.size, @sizes) }
-
-// `order` has all the libraries that it loads: its own needs, and then those that they lead to.
-pub data Program { name: Text, needs: List<Size>, order: List<Size>, imports: List<Name> }
-
-// `importer` is the library that lists the name, or none if it's the program that's starting.
-pub data Import { importer: Size?, name: Name }
-
-// What a start looks up: the program's own imports, and then those of each library that it loads.
-pub fn Program.all_imports(self, libraries: [Library]) -> List<Import> {
-  claim result == imports_of(libraries, self)
-
-  var all = @imports.map(name => Import { importer: none, name })
-  for importer in @order {
-    all.append(libraries[importer].imports.map(name => Import { importer, name }))
-  }
-
-  all
-}
 
 pub type Manifest {
   pub readonly names: Names,
@@ -74,8 +45,4 @@ spec fn is_valid_program(names: Names, libraries: [Library], program: Program) -
 pub spec fn is_name_list(names: Names, listed: [Name]) -> Bool {
   has_no_repeats(listed)
     and every name in listed { names.has(name) and is_symbol(names.spelling(name)) }
-}
-
-pub spec fn is_order(order: [Size], libraries: Int) -> Bool {
-  order.all_distinct(library => library) and every library in order { library < libraries }
 }

@@ -1,5 +1,5 @@
 // Works out which libraries a program loads, and the order that its lookups search them in.
-import ./manifest { Library, is_order }
+import ./entries { Library, is_order }
 
 // The order begins with the program's own needs, and grows breadth first.
 pub fn load_order(libraries: [Library], needs: [Size]) -> List<Size> {

@@ -1,6 +1,7 @@
 // Reads the text that lists a distribution's libraries and programs. README.md gives its format.
+import ./entries { Library, Program, is_order }
 import ./filter { Order }
-import ./manifest { Library, Manifest, Program, is_name_list, is_order }
+import ./manifest { Manifest, is_name_list }
 import ./mistakes { BadLine, Problem }
 import ./name_rules { check_name, check_symbol, is_symbol, is_visible }
 import ./names { Name, Names }

@@ -1,10 +1,10 @@
 // Replays the lookups that a loader makes as each program starts.
 import parallel
+import ./entries { Import, Library, Program }
 import ./loader {
-  binding, cost_in, exporters, first_exporter_is_bound, looked_up, lookup_cost, searched,
-  section_bytes, start_cost,
+  binding, cost_in, exporters, first_exporter_is_bound, imports_of, looked_up, lookup_cost,
+  searched, section_bytes, start_cost,
 }
-import ./manifest { Import, Library, Program }
 import ./names { Name, has_no_repeats }
 import ./section { Cost, Section }
 import ./sizes { Sizes }
@@ -43,7 +43,7 @@ pub fn run(libraries: [Library], sizes: [Sizes], programs: [Program]) -> Replay 
     program => start(
       sections,
       program.order,
-      program.all_imports(libraries).map(wanted => wanted.name),
+      all_imports(libraries, program).map(wanted => wanted.name),
     ),
   )
   prove every number, program in programs {
@@ -81,6 +81,18 @@ pub fn build_sections(libraries: [Library], sizes: [Sizes]) -> List<Section> {
   }
 
   parallel.filled_by(libraries.size, at => Section.new(libraries[at].exports, sizes[at]))
+}
+
+// What a start looks up: the program's own imports, and then those of each library that it loads.
+pub fn all_imports(libraries: [Library], program: Program) -> List<Import> {
+  claim result == imports_of(libraries, program)
+
+  var all = program.imports.map(name => Import { importer: none, name })
+  for importer in program.order {
+    all.append(libraries[importer].imports.map(name => Import { importer, name }))
+  }
+
+  all
 }
 
 fn start(sections: [Section], order: [Size], names: [Name]) -> Startup {

@@ -32,7 +32,7 @@ test "a trace matches the model in every part" (sample: Sample) {
   text = world.manifest()
   Replayed { distribution, sections, .. } = replayed(text)
   for at, program in distribution.programs {
-    imports = program.all_imports(distribution.libraries)
+    imports = all_imports(distribution.libraries, program)
     for i, model in world.lookups(world.programs[at]) {
       traced = trace_lookup(sections, program.order, imports[i])
       expect distribution.names.spelling(traced.wanted.name) == spelling(model.word)

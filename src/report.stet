@@ -3,9 +3,10 @@ import unicode { Align }
 import ./advice { Advice }
 import ./audit { Hidden, NameCost }
 import ./bindings { Bindings }
+import ./entries { Import, Library, Program }
 import ./filter { shift_for }
 import ./findings { Line }
-import ./manifest { Import, Library, Manifest, Program }
+import ./manifest { Manifest }
 import ./names { Names }
 import ./plan { total_bytes, total_comparisons }
 import ./replay { Startup, Trace }
