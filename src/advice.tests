@@ -20,7 +20,7 @@ test "the model gets what's promised from the suggested sizes" (sample: Sample, 
   var after = copy world
   for at, choice in advice.suggested {
     after.libraries[at].sizes = ModelSizes {
-      order: choice.sizes.order,
+      words_log2: choice.sizes.words_log2,
       buckets: choice.sizes.buckets,
     }
   }

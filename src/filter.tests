@@ -1,6 +1,7 @@
 import ./names { gnu_hash }
+import ./sizes { max_words_log2 }
 
-type SmallOrder = Int where 0 <= it <= 8
+type SmallWordsLog2 = Int where 0 <= it <= 8
 
 test "a name sets two bits of one word" {
   // From the right, this hash has 5 in six bits, 2 in two bits, and 9.
@@ -12,13 +13,13 @@ test "a name sets two bits of one word" {
   expect not filter.may_contain(0b1001_10_000100)
 }
 
-test "a filter passes each of its names" (members: List<Name>, order: SmallOrder) {
-  filter = Filter.new(members, order)
+test "a filter passes each of its names" (members: List<Name>, words_log2: SmallWordsLog2) {
+  filter = Filter.new(members, words_log2)
   for name in members { expect filter.may_contain(name.hash) }
 }
 
 test "the largest filter passes the extreme hashes" {
-  filter = Filter.new([Name { id: 0, hash: 0 }, Name { id: 1, hash: 0xffff_ffff }], max_order)
+  filter = Filter.new([Name { id: 0, hash: 0 }, Name { id: 1, hash: 0xffff_ffff }], max_words_log2)
   expect filter.may_contain(0) and filter.may_contain(0xffff_ffff)
 }
 

@@ -21,12 +21,12 @@ pub fn replayed(text: Str) -> Replayed {
 // Each pair is the bytes that one library's change adds, and the comparisons that it saves. The
 // budget is `room` bytes above today's.
 pub fn advising(pairs: [(Int, Int)], room: Int) -> Advice {
-  today = Choice { sizes: Sizes { order: 0, buckets: 1 }, bytes: 1000, comparisons: 1000 }
+  today = Choice { sizes: Sizes { words_log2: 0, buckets: 1 }, bytes: 1000, comparisons: 1000 }
   Advice {
     budget: 1000 * pairs.size + room,
     today: List.filled(pairs.size, today),
     suggested: pairs.map(((added, saved)) => Choice {
-      sizes: Sizes { order: 1, buckets: 1 },
+      sizes: Sizes { words_log2: 1, buckets: 1 },
       bytes: 1000 + added,
       comparisons: 1000 - saved,
     }),

@@ -9,7 +9,7 @@ part proofs/forecast, proofs/tallies, proofs/traffic
 import parallel
 import sorted/numbers { sort_u32s }
 import ./entries { Library, is_order }
-import ./filter { Filter, Order, max_order }
+import ./filter { Filter }
 import ./loader {
   binding, is_among, library_cost, looked_up, meeting_cost, reaching, search_cost, searched,
   searches_of, section_bytes,
@@ -18,7 +18,7 @@ import ./manifest { Manifest }
 import ./names { Name, has_no_repeats }
 import ./replay { Startup, are_bound }
 import ./section { bucket_of }
-import ./sizes { BucketCount, Sizes, max_buckets }
+import ./sizes { BucketCount, Sizes, WordsLog2, max_buckets, max_words_log2 }
 
 // The comparisons are all those that the programs make in one library.
 pub data Choice { sizes: Sizes, bytes: Size, comparisons: Size }
@@ -147,9 +147,9 @@ fn forecast(library: Library, searches: Traffic) -> Forecast {
   claim every choice in result.choices { is_exact(library.exports, searches.names, choice) }
 
   exports = library.exports
-  orders = orders_to_try(library)
+  filter_sizes = filter_sizes_to_try(library)
   hits = exports.map(name => Repeated { hash: name.hash, times: searches.hits.get(name.id) else 0 })
-  filters = orders.map(order => Filter.new(exports, order))
+  filters = filter_sizes.map(words_log2 => Filter.new(exports, words_log2))
   groups = group_misses(searches.misses, filters)
   filter_tests = hits.sum(hit => hit.times) + searches.misses.size
 
@@ -167,7 +167,7 @@ fn forecast(library: Library, searches: Traffic) -> Forecast {
 
     hashes = hash_comparisons(hits, groups, buckets)
     names = if buckets == 1 { names_in_one } else { names_in_many }
-    for at, order in orders {
+    for at, words_log2 in filter_sizes {
       invariant if tried == 0 and at == 0 {
         choices.is_empty()
       } else {
@@ -177,7 +177,7 @@ fn forecast(library: Library, searches: Traffic) -> Forecast {
       invariant every choice in choices { is_exact(exports, searches.names, choice) }
       invariant every choice in choices { choice.sizes.leaves_room(exports.size, library.sizes) }
 
-      sizes = Sizes { order, buckets }
+      sizes = Sizes { words_log2, buckets }
       comparisons = filter_tests + hashes.behind(at, groups) + names.behind(at, groups)
       proof searches_add_up(exports, searches.names, hits, searches.misses, sizes, filters[at])
       prove comparisons == searches.names.sum(name => search_cost(exports, sizes, name))
@@ -360,16 +360,16 @@ fn name_comparisons(hits: [Repeated], groups: [Group], ignored_bits: Int) -> Tal
 
 // Every filter from the least up to two words for each export, which rejects about 999 other names
 // in 1,000.
-fn orders_to_try(library: Library) -> List<Order> {
-  claim result.first() == library.least_sizes().order
-  claim every order in result { order >= library.least_sizes().order }
+fn filter_sizes_to_try(library: Library) -> List<WordsLog2> {
+  claim result.first() == library.least_sizes().words_log2
+  claim every words_log2 in result { words_log2 >= library.least_sizes().words_log2 }
 
-  least = library.least_sizes().order
-  largest = min(u64(library.exports.size).bit_width(), max_order)
-  var orders: List<Order> = [least]
-  for order in least + 1..=largest { orders.push(order) }
-  orders.push_unique(library.sizes.order)
-  orders
+  least = library.least_sizes().words_log2
+  largest = min(u64(library.exports.size).bit_width(), max_words_log2)
+  var filter_sizes: List<WordsLog2> = [least]
+  for words_log2 in least + 1..=largest { filter_sizes.push(words_log2) }
+  filter_sizes.push_unique(library.sizes.words_log2)
+  filter_sizes
 }
 
 // From the least up to four buckets for each export, where few exports still share one.

@@ -4,7 +4,7 @@ import ./replay { Replay }
 import ./worlds { Pick, Sample }
 
 // A library that has these today is tried at every size, however many exports it has.
-const smallest = Sizes { order: 0, buckets: 1 }
+const smallest = Sizes { words_log2: 0, buckets: 1 }
 
 fn forecasts_for(text: Str) -> List<Forecast> {
   Replayed { distribution, startups, .. } = replayed(text)
@@ -42,7 +42,7 @@ test "hashes that are equal, or differ in the lowest bit, are forecast exactly" 
 }
 
 type Exports = Int where 1 <= it <= 200
-type LargeOrder = Int where 0 <= it <= 12
+type LargeWordsLog2 = Int where 0 <= it <= 12
 type ManyBuckets = Int where 1 <= it <= 1000
 
 // Two libraries and two programs, which each draw `count` names from a pool of three times as many.
@@ -69,17 +69,20 @@ fn crowded_manifest(seed: u64, count: Size, sizes: Sizes) -> Text {
 test "forecasts match replays with hundreds of names" (
   seed: u64,
   count: Exports,
-  order: LargeOrder,
+  words_log2: LargeWordsLog2,
   buckets: ManyBuckets,
 ) {
   set_time_limit(120s)
-  check_against_replays(crowded_manifest(seed, count, Sizes { order, buckets }), 0)
+  check_against_replays(crowded_manifest(seed, count, Sizes { words_log2, buckets }), 0)
   check_against_replays(crowded_manifest(seed, count, smallest), 0)
 }
 
 test "forecasts match replays with thousands of names, and the largest filter" {
   set_time_limit(120s)
-  check_against_replays(crowded_manifest(1, 2000, Sizes { order: max_order, buckets: 4096 }), 0)
+  check_against_replays(
+    crowded_manifest(1, 2000, Sizes { words_log2: max_words_log2, buckets: 4096 }),
+    0,
+  )
   check_against_replays(crowded_manifest(1, 2000, smallest), 0)
 }
 
@@ -99,26 +102,27 @@ fn sizes_tried(exports: Size, today: Sizes) -> List<Sizes> {
 
 test "the least and each larger size are tried, in every pairing" (
   exports: Exports,
-  order: LargeOrder,
+  words_log2: LargeWordsLog2,
   buckets: ManyBuckets,
 ) {
-  today = Sizes { order, buckets }
+  today = Sizes { words_log2, buckets }
   least = Sizes.least(exports, today)
   candidates = sizes_tried(exports, smallest) + [least, today]
-  orders = Set.of(candidates.map(sizes => sizes.order).filter(each => each >= least.order))
+  filter_sizes =
+    Set.of(candidates.map(sizes => sizes.words_log2).filter(each => each >= least.words_log2))
   counts = Set.of(candidates.map(sizes => sizes.buckets).filter(each => each >= least.buckets))
 
   tried = sizes_tried(exports, today)
-  expect tried.size == orders.size * counts.size
-  for each_order in orders {
+  expect tried.size == filter_sizes.size * counts.size
+  for filter_size in filter_sizes {
     for count in counts {
-      expect tried.has(Sizes { order: each_order, buckets: count })
+      expect tried.has(Sizes { words_log2: filter_size, buckets: count })
     }
   }
 }
 
 test "a least number of buckets that isn't prime is tried, and the primes above it" {
-  tried = sizes_tried(33, Sizes { order: 3, buckets: 67 })
+  tried = sizes_tried(33, Sizes { words_log2: 3, buckets: 67 })
   expect Set.of(tried.map(sizes => sizes.words())).keys() == [2, 4, 8, 16, 32, 64]
   expect Set.of(tried.map(sizes => Int(sizes.buckets))).keys()
     == [9, 11, 17, 23, 37, 53, 79, 113, 67]

@@ -2,9 +2,8 @@
 part proofs/loader
 
 import ./entries { Import, Library, Program, is_order }
-import ./filter { Order }
 import ./names { Name }
-import ./sizes { BucketCount, Sizes }
+import ./sizes { BucketCount, Sizes, WordsLog2 }
 
 pub spec fn exports(libraries: [Library], library: Int, name: Name) -> Bool {
   0 <= library < libraries.size and libraries[library].exports.has(name)
@@ -45,30 +44,30 @@ pub proof fn first_exporter_is_bound(libraries: [Library], order: [Size], name: 
 
 // The length of a library's section. `is_encoded_length` in section.stet ties it to the real bytes.
 pub spec fn section_bytes(exported: [Name], sizes: Sizes) -> Int {
-  16 + (8 << sizes.order) + 4 * sizes.buckets + 4 * exported.size
+  16 + (8 << sizes.words_log2) + 4 * sizes.buckets + 4 * exported.size
 }
 
-// Whether a filter of 2^order words lets a hash through: some export sets each of its two bits.
-pub spec fn passes(exported: [Name], order: Order, hash: u32) -> Bool {
-  is_set(exported, order, word_of(hash, order), hash % 64)
-    and is_set(exported, order, word_of(hash, order), second_bit(hash, order))
+// Whether a filter of this size lets a hash through: some export sets each of its two bits.
+pub spec fn passes(exported: [Name], words_log2: WordsLog2, hash: u32) -> Bool {
+  is_set(exported, words_log2, word_of(hash, words_log2), hash % 64)
+    and is_set(exported, words_log2, word_of(hash, words_log2), second_bit(hash, words_log2))
 }
 
-pub spec fn is_set(exported: [Name], order: Order, word: Int, bit: Int) -> Bool {
+pub spec fn is_set(exported: [Name], words_log2: WordsLog2, word: Int, bit: Int) -> Bool {
   any name in exported {
-    word_of(name.hash, order) == word
-      and (name.hash % 64 == bit or second_bit(name.hash, order) == bit)
+    word_of(name.hash, words_log2) == word
+      and (name.hash % 64 == bit or second_bit(name.hash, words_log2) == bit)
   }
 }
 
-pub spec fn word_of(hash: u32, order: Order) -> Int { (hash >> 6) % (1 << order) }
+pub spec fn word_of(hash: u32, words_log2: WordsLog2) -> Int { (hash >> 6) % (1 << words_log2) }
 
-pub spec fn second_bit(hash: u32, order: Order) -> Int { (hash >> (6 + order)) % 64 }
+pub spec fn second_bit(hash: u32, words_log2: WordsLog2) -> Int { (hash >> (6 + words_log2)) % 64 }
 
 // The comparisons in one search of a library with these exports and sizes.
 pub spec fn search_cost(exported: [Name], sizes: Sizes, name: Name) -> Int {
   1
-    + if passes(exported, sizes.order, name.hash) {
+    + if passes(exported, sizes.words_log2, name.hash) {
       walk_cost(exported, sizes.buckets, name)
     } else {
       0

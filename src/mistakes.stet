@@ -1,6 +1,5 @@
 // What can be wrong with a manifest, and the message for each.
-import ./filter { max_order }
-import ./sizes { max_buckets }
+import ./sizes { max_buckets, max_words_log2 }
 
 pub data BadLine { number: Int, problem: Problem }
 
@@ -39,7 +38,7 @@ pub BadLine is Shown {
       :outside_block(keyword) => "{keyword} belongs under a library or a program"
       :unknown_library(name) => "there's no library named {name}"
       :bad_sizes => "expected sizes words=N buckets=N"
-      :bad_words => "words has to be a power of two from 1 to {1 << max_order}"
+      :bad_words => "words has to be a power of two from 1 to {1 << max_words_log2}"
       :bad_buckets => "buckets has to be from 1 to {max_buckets}"
       :sizes_twice => "this library already has sizes"
       :too_many_names => "there are more names than ELF can number"

@@ -1,12 +1,11 @@
 // Reads the text that lists a distribution's libraries and programs. README.md gives its format.
 import ./entries { Library, Program, is_order }
-import ./filter { Order }
 import ./manifest { Manifest, is_name_list }
 import ./mistakes { BadLine, Problem }
 import ./name_rules { check_name, check_symbol, is_symbol, is_visible }
 import ./names { Name, Names }
 import ./order { load_order }
-import ./sizes { BucketCount, Sizes }
+import ./sizes { BucketCount, Sizes, WordsLog2 }
 
 pub fn parse(input: [u8]) -> Manifest fails BadLine {
   var parser = Parser { names: Names.new() }, number = 0, words = List<Str>()
@@ -243,7 +242,7 @@ fn parse_sizes(words: [Str]) -> Sizes fails Problem {
 
   word_count = word_digits.to_u64() else fail Problem.bad_words
   if not word_count.is_power_of_two() { fail Problem.bad_words }
-  order = Order.of(word_count.trailing_zeros()) else fail Problem.bad_words
+  words_log2 = WordsLog2.of(word_count.trailing_zeros()) else fail Problem.bad_words
   bucket_count = bucket_digits.parse_digits(10) else fail Problem.bad_buckets
-  Sizes { order, buckets: BucketCount.of(bucket_count) else fail Problem.bad_buckets }
+  Sizes { words_log2, buckets: BucketCount.of(bucket_count) else fail Problem.bad_buckets }
 }

@@ -24,7 +24,7 @@ test "every part of the format" {
 
   [libc, libui] = manifest.libraries else panic("there are two libraries")
   expect libc.name == "libc" and spellings(manifest, libc.exports) == "malloc free"
-  expect libc.sizes == Sizes { order: 2, buckets: 7 }
+  expect libc.sizes == Sizes { words_log2: 2, buckets: 7 }
   expect libui == Library {
     name: "libui",
     exports: [],

@@ -9,7 +9,7 @@ type Offers = List<(Small, Small)> where 1 <= it.size <= 5
 fn offering(offers: [(Small, Small)]) -> Forecast {
   choices = List.filled_by(offers.size, at => {
     Choice {
-      sizes: Sizes { order: 0, buckets: at + 1 },
+      sizes: Sizes { words_log2: 0, buckets: at + 1 },
       bytes: offers[at].0,
       comparisons: offers[at].1,
     }

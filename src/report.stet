@@ -22,7 +22,7 @@ pub fn layout(library: Library, section: Section, names: Names) -> Text {
   text.add(
     "Filter: {bits_set.with_commas()} of {(64 * filter.words.size).with_commas()} bits set, "
   )
-  text.add("shift {shift_for(filter.order)}\n")
+  text.add("shift {shift_for(filter.words_log2)}\n")
   var words = Table.new(["word", "bits"], [:right, :left])
   for at, word in filter.words { words.add(["{at}", word.hex(16)]) }
   text.add(words.text())

@@ -89,7 +89,7 @@ pub type Outcome = rejected | absent | found
 pub fn Section.new(exports: [Name], sizes: Sizes) -> Section {
   claim every name: Name { result.symbols.has(name) == exports.has(name) }
   claim result.symbols.size == exports.size
-  claim result.filter.order == sizes.order and result.buckets.size == sizes.buckets
+  claim result.filter.words_log2 == sizes.words_log2 and result.buckets.size == sizes.buckets
   claim if has_no_repeats(exports) {
     every name: Name { result.cost_of(name) == search_cost(exports, sizes, name) }
   }
@@ -114,7 +114,7 @@ pub fn Section.new(exports: [Name], sizes: Sizes) -> Section {
   })
 
   Section {
-    filter: Filter.new(exports, sizes.order),
+    filter: Filter.new(exports, sizes.words_log2),
     buckets: first_symbols(homes, sizes.buckets),
     hashes,
     walks: if has_long_bucket(homes) { Walks.new(symbols, sizes.buckets) } else { none },
@@ -206,7 +206,7 @@ pub fn Section.encode(self) -> List<u8> {
   claim result.size == @length()
 
   var bytes = List<u8>()
-  for field in [@buckets.size, first_symbol, @filter.words.size, shift_for(@filter.order)] {
+  for field in [@buckets.size, first_symbol, @filter.words.size, shift_for(@filter.words_log2)] {
     bytes.put_le32(u32(field))
   }
 

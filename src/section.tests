@@ -1,7 +1,7 @@
 import random
-import ./filter { max_order }
+import ./sizes { max_words_log2 }
 
-type SmallOrder = Int where 0 <= it <= 3
+type SmallWordsLog2 = Int where 0 <= it <= 3
 type FewBuckets = Int where 1 <= it <= 9
 
 // There are so few of these that names often share a hash, or all of it but the lowest bit.
@@ -24,7 +24,7 @@ fn searched(section: Section, name: Name) -> (Outcome, Cost) {
 // With four buckets, 5, 9 and 13 share bucket 1, 6 is alone in bucket 2, and the others are empty.
 fn sample() -> Section {
   exports = [with_hash(0, 6), with_hash(1, 9), with_hash(2, 5), with_hash(3, 13)]
-  Section.new(exports, Sizes { order: 0, buckets: 4 })
+  Section.new(exports, Sizes { words_log2: 0, buckets: 4 })
 }
 
 test "the layout, worked by hand" {
@@ -48,17 +48,17 @@ test "the comparisons, worked by hand" {
 }
 
 test "a library with no exports rejects everything" (name: Name) {
-  section = Section.new([], Sizes { order: 0, buckets: 1 })
+  section = Section.new([], Sizes { words_log2: 0, buckets: 1 })
   expect searched(section, name) == (:rejected, Cost { filters: 1 })
 }
 
 test "a search finds exactly the exports, at any size" (
   exports: List<CloseName>,
   others: List<CloseName>,
-  order: SmallOrder,
+  words_log2: SmallWordsLog2,
   buckets: FewBuckets,
 ) {
-  sizes = Sizes { order, buckets }
+  sizes = Sizes { words_log2, buckets }
   section = Section.new(exports.map(each => each.name()), sizes)
   expect section.encode().size == sizes.bytes(exports.size)
   for wanted in exports + others {
@@ -117,21 +117,21 @@ fn scattered_names(seed: u64, count: Size) -> List<Name> {
   names
 }
 
-type MediumOrder = Int where 0 <= it <= 10
+type MediumWordsLog2 = Int where 0 <= it <= 10
 type MediumCount = Int where 1 <= it <= 300
 
 test "a loader finds just the exports in the bytes, at the same cost" (
   seed: u64,
   count: MediumCount,
-  order: MediumOrder,
+  words_log2: MediumWordsLog2,
   buckets: MediumCount,
 ) {
-  check_bytes(scattered_names(seed, 2 * count), count, Sizes { order, buckets })
+  check_bytes(scattered_names(seed, 2 * count), count, Sizes { words_log2, buckets })
 }
 
 test "a search of long buckets counts what a loader's walk does" (seed: u64, buckets: FewBuckets) {
   count = each(short_bucket, short_bucket + 1, 300)
-  check_bytes(scattered_names(seed, 2 * count), count, Sizes { order: 0, buckets })
+  check_bytes(scattered_names(seed, 2 * count), count, Sizes { words_log2: 0, buckets })
 }
 
 // Walking these would take billions of steps, which is more than a test is allowed.
@@ -139,7 +139,7 @@ test "searching is quick, however many names share a bucket or a hash" {
   count = 100_000
   (buckets, spacing) = each((1, 2), (30_000, 30_000), (30_000, 0))
   exports = List.filled_by(count, id => with_hash(u32(id), u32(id * spacing)))
-  section = Section.new(exports, Sizes { order: 0, buckets })
+  section = Section.new(exports, Sizes { words_log2: 0, buckets })
   for at, name in exports {
     (found, to_name) = searched(section, name)
     expect found is :found and to_name.hashes == at + 1
@@ -150,5 +150,8 @@ test "searching is quick, however many names share a bucket or a hash" {
 }
 
 test "a loader can read a section with any size of filter" {
-  check_bytes(scattered_names(1, 200), 100, Sizes { order: each(0..=max_order), buckets: 65_536 })
+  check_bytes(scattered_names(1, 200), 100, Sizes {
+    words_log2: each(0..=max_words_log2),
+    buckets: 65_536,
+  })
 }

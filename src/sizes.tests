@@ -20,19 +20,19 @@ test linked {
   100_000_000 => ("words=1048576 buckets=32771", 408_519_708)
 }
 
-fn least(exports: Size, order: Order, buckets: BucketCount) -> Text {
-  "{Sizes.least(exports, Sizes { order, buckets })}"
+fn least(exports: Size, words_log2: WordsLog2, buckets: BucketCount) -> Text {
+  "{Sizes.least(exports, Sizes { words_log2, buckets })}"
 }
 
-// Each case has the exports, and then today's order and buckets.
+// Each case has the exports, and then today's words_log2 and buckets.
 test least {
-  0, 3, 67                            => "words=1 buckets=1"
-  4, 3, 67                            => "words=1 buckets=1"
-  5, 3, 67                            => "words=1 buckets=2"
-  32, 3, 67                           => "words=1 buckets=8"
-  33, 3, 67                           => "words=2 buckets=9"
-  64, 3, 67                           => "words=2 buckets=16"
-  65, 3, 2                            => "words=4 buckets=2"
-  65, 0, 67                           => "words=1 buckets=17"
-  100_000_000, max_order, max_buckets => "words=1048576 buckets=16777216"
+  0, 3, 67                                 => "words=1 buckets=1"
+  4, 3, 67                                 => "words=1 buckets=1"
+  5, 3, 67                                 => "words=1 buckets=2"
+  32, 3, 67                                => "words=1 buckets=8"
+  33, 3, 67                                => "words=2 buckets=9"
+  64, 3, 67                                => "words=2 buckets=16"
+  65, 3, 2                                 => "words=4 buckets=2"
+  65, 0, 67                                => "words=1 buckets=17"
+  100_000_000, max_words_log2, max_buckets => "words=1048576 buckets=16777216"
 }

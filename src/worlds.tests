@@ -12,7 +12,7 @@ pub type Words = List<Word> where it.size <= 12
 pub type Pick = Int where 0 <= it < 4
 pub type Picks = List<Pick> where it.size <= 5
 
-pub data ModelSizes { order: Int where 0 <= it <= 4, buckets: Int where 1 <= it <= 48 }
+pub data ModelSizes { words_log2: Int where 0 <= it <= 4, buckets: Int where 1 <= it <= 48 }
 pub data ModelLibrary { exports: Words, sizes: ModelSizes, needs: Picks, imports: Words }
 pub data ModelProgram { needs: Picks, imports: Words }
 pub data World { libraries: [ModelLibrary; 4], programs: [ModelProgram; 3] }
@@ -60,7 +60,7 @@ pub fn World.manifest(self) -> Text {
   var text = ""
   for at, library in @libraries {
     text.add("library lib{at}\nexports {library.exports.map(word => spelling(word)).join(" ")}\n")
-    text.add("sizes words={1 << library.sizes.order} buckets={library.sizes.buckets}\n")
+    text.add("sizes words={1 << library.sizes.words_log2} buckets={library.sizes.buckets}\n")
     text.add("needs {library.needs.map(pick => "lib{pick}").join(" ")}\n")
     text.add("imports {library.imports.map(word => spelling(word)).join(" ")}\n")
   }
@@ -160,7 +160,10 @@ pub fn World.name_costs(self) -> List<ModelNameCost> {
 // A section has a 16-byte header, 8 bytes for each word, and 4 for each bucket and each export.
 pub fn World.bytes(self) -> Int {
   @libraries.sum(library => {
-    16 + (8 << library.sizes.order) + 4 * library.sizes.buckets + 4 * Set.of(library.exports).size
+    16
+      + (8 << library.sizes.words_log2)
+      + 4 * library.sizes.buckets
+      + 4 * Set.of(library.exports).size
   })
 }
 
@@ -189,7 +192,7 @@ pub fn Budget.option(self) -> Text { @limit.map(bytes => "--budget {bytes}") els
 // One word is enough for the whole vocabulary.
 pub fn ModelLibrary.least_sizes(self) -> ModelSizes {
   quarter = (Set.of(@exports).size + 3) / 4
-  ModelSizes { order: 0, buckets: min(max(quarter, 1), @sizes.buckets) }
+  ModelSizes { words_log2: 0, buckets: min(max(quarter, 1), @sizes.buckets) }
 }
 
 pub fn World.comparisons(self) -> Int {
@@ -211,13 +214,13 @@ fn ModelLibrary.count_search(self, edit lookup: ModelLookup) {
 }
 
 fn ModelLibrary.passes(self, wanted: Word) -> Bool {
-  set_bits = @exports.flat_map(word => filter_bits(word, @sizes.order))
-  filter_bits(wanted, @sizes.order).all(bit => set_bits.has(bit))
+  set_bits = @exports.flat_map(word => filter_bits(word, @sizes.words_log2))
+  filter_bits(wanted, @sizes.words_log2).all(bit => set_bits.has(bit))
 }
 
 // The positions of a word's two bits in the whole filter.
-fn filter_bits(word: Word, order: Int) -> List<Int> {
-  words = Int(2).pow(order)
+fn filter_bits(word: Word, words_log2: Int) -> List<Int> {
+  words = Int(2).pow(words_log2)
   first_bit = hash(word) / 64 % words * 64
   [first_bit + hash(word) % 64, first_bit + hash(word) / (64 * words) % 64]
 }

@@ -60,11 +60,11 @@ pub fn change_rows(report: Str) -> List<ChangeRow> {
 
 fn read_sizes(words: Str, buckets: Str) -> ModelSizes {
   sizes = ModelSizes {
-    order: u64(number(words.trim_prefix("words="))).trailing_zeros(),
+    words_log2: u64(number(words.trim_prefix("words="))).trailing_zeros(),
     buckets: number(buckets.trim_prefix("buckets=")),
   }
 
-  expect "{words} {buckets}" == "words={1 << sizes.order} buckets={sizes.buckets}"
+  expect "{words} {buckets}" == "words={1 << sizes.words_log2} buckets={sizes.buckets}"
   sizes
 }
 

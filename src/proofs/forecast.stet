@@ -13,9 +13,9 @@ spec fn are_counted(exports: [Name], searches: [Name], hits: [Repeated]) -> Bool
   }
 }
 
-spec fn is_filter_of(exports: [Name], order: Order, filter: Filter) -> Bool {
+spec fn is_filter_of(exports: [Name], words_log2: WordsLog2, filter: Filter) -> Bool {
   every hash: u32 {
-    filter.may_contain(hash) == loader.passes(exports, order, hash)
+    filter.may_contain(hash) == loader.passes(exports, words_log2, hash)
   }
 }
 
@@ -94,7 +94,7 @@ proof fn hits_add_up(
     name = exports[at]
     hits_add_up(exports, searches, hits, sizes, at)
     walk_in_two(exports, hits, sizes.buckets, name.hash, count)
-    prove loader.passes(exports, sizes.order, name.hash)
+    prove loader.passes(exports, sizes.words_log2, name.hash)
     prove exports.find_where(each => each == name) == at
     by_hash = meetings_up_to(hits, :same_bucket(sizes.buckets), at)
     by_name = meetings_up_to(hits, name_meeting(sizes.buckets), at)
@@ -112,7 +112,8 @@ proof fn misses_add_up(
   filter: Filter,
 ) {
   require hits.size == exports.size, every at, name in exports { hits[at].hash == name.hash }
-  require is_filter_of(exports, sizes.order, filter), every name in missed { not exports.has(name) }
+  require is_filter_of(exports, sizes.words_log2, filter),
+    every name in missed { not exports.has(name) }
 
   spec hashes = missed.map(name => name.hash)
   claim missed.sum(name => search_cost(exports, sizes, name))
@@ -140,7 +141,7 @@ proof fn searches_add_up(
 ) {
   require has_no_repeats(exports), are_counted(exports, searches, hits)
   require is_permutation(misses, not_exported(exports, searches)),
-    is_filter_of(exports, sizes.order, filter)
+    is_filter_of(exports, sizes.words_log2, filter)
   claim searches.sum(name => search_cost(exports, sizes, name))
     == hits.sum(hit => hit.times)
       + misses.size
