@@ -19,6 +19,7 @@ pub data Program { name: Text, needs: List<Size>, order: List<Size>, imports: Li
 // `importer` is the library that lists the name, or none if it's the program that's starting.
 pub data Import { importer: Size?, name: Name }
 
-pub spec fn is_order(order: [Size], libraries: Int) -> Bool {
-  order.all_distinct(library => library) and every library in order { library < libraries }
+// Each of these is the position of one of `count` libraries, and none is repeated.
+pub spec fn is_library_list(listed: [Size], count: Int) -> Bool {
+  listed.all_distinct(library => library) and every library in listed { library < count }
 }

@@ -8,7 +8,7 @@ part proofs/forecast, proofs/tallies, proofs/traffic
 
 import parallel
 import sorted/numbers { sort_u32s }
-import ./entries { Library, is_order }
+import ./entries { Library, is_library_list }
 import ./filter { Filter }
 import ./loader {
   binding, is_among, library_cost, looked_up, meeting_cost, reaching, search_cost, searched,

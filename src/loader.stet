@@ -1,7 +1,7 @@
 // What a loader does, said as plainly as possible. Claims use these, and they're never run.
 part proofs/loader
 
-import ./entries { Import, Library, Program, is_order }
+import ./entries { Import, Library, Program, is_library_list }
 import ./names { Name }
 import ./sizes { BucketCount, Sizes, WordsLog2 }
 

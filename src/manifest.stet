@@ -1,5 +1,5 @@
 // A distribution's libraries and programs, and what always holds of them once they've been read.
-import ./entries { Library, Program, is_order }
+import ./entries { Library, Program, is_library_list }
 import ./name_rules { is_symbol, is_visible }
 import ./names { Name, Names, has_no_repeats }
 import ./order { is_load_order }
@@ -31,13 +31,13 @@ spec fn is_valid_library(names: Names, libraries: [Library], library: Library) -
   is_visible(library.name)
     and is_name_list(names, library.exports)
     and is_name_list(names, library.imports)
-    and is_order(library.needs, libraries.size)
+    and is_library_list(library.needs, libraries.size)
 }
 
 spec fn is_valid_program(names: Names, libraries: [Library], program: Program) -> Bool {
   is_visible(program.name)
     and is_name_list(names, program.imports)
-    and is_order(program.order, libraries.size)
+    and is_library_list(program.order, libraries.size)
     and is_load_order(libraries, program.needs, program.order)
 }
 

@@ -1,10 +1,10 @@
 // Works out which libraries a program loads, and the order that its lookups search them in.
-import ./entries { Library, is_order }
+import ./entries { Library, is_library_list }
 
 // The order begins with the program's own needs, and grows breadth first.
 pub fn load_order(libraries: [Library], needs: [Size]) -> List<Size> {
-  proved require is_order(needs, libraries.size)
-  proved require every library in libraries { is_order(library.needs, libraries.size) }
+  proved require is_library_list(needs, libraries.size)
+  proved require every library in libraries { is_library_list(library.needs, libraries.size) }
   claim is_load_order(libraries, needs, result)
 
   var order = copy needs, loaded = Set.of(needs), at = 0
@@ -43,7 +43,7 @@ pub spec fn is_load_order(libraries: [Library], needs: [Size], order: [Size]) ->
 
 // The program's own needs come first, and each library after those is needed by an earlier one.
 spec fn is_reached(libraries: [Library], needs: [Size], order: [Size]) -> Bool {
-  is_order(order, libraries.size)
+  is_library_list(order, libraries.size)
     and needs.size <= order.size
     and order[..needs.size] == needs
     and every at in needs.size..order.size {

@@ -1,5 +1,5 @@
 // Reads the text that lists a distribution's libraries and programs. README.md gives its format.
-import ./entries { Library, Program, is_order }
+import ./entries { Library, Program, is_library_list }
 import ./manifest { Manifest, is_name_list }
 import ./mistakes { BadLine, Problem }
 import ./name_rules { check_name, check_symbol, is_symbol, is_visible }
@@ -189,7 +189,7 @@ fn Parser.finish(take self) -> Manifest fails BadLine {
 
   var libraries = List<Library>()
   for name, draft in take @libraries {
-    invariant every library in libraries { is_order(library.needs, positions.size) }
+    invariant every library in libraries { is_library_list(library.needs, positions.size) }
 
     sizes = draft.sizes else Sizes.from_linker(draft.exports.size)
     needs = resolve(draft.uses.needs, positions)
@@ -225,7 +225,7 @@ fn Parser.first_unknown(self, needs: [Need]) -> Need? {
 // A library that's needed twice stays where it's first listed.
 fn resolve(needs: [Need], positions: Map<Text, Size>) -> List<Size> {
   proved require every _, position in positions { position < positions.size }
-  claim is_order(result, positions.size)
+  claim is_library_list(result, positions.size)
 
   var resolved = Set<Size>()
   for need in needs {

@@ -2,7 +2,7 @@
 part of loader
 
 proof fn lookup_by_library(libraries: [Library], sizes: [Sizes], visited: [Size], name: Name) {
-  require is_order(visited, libraries.size)
+  require is_library_list(visited, libraries.size)
   claim visited.sum(library => cost_in(libraries, sizes, library, name))
     == range_list(0, libraries.size)
       .sum(library => cost_if_among(libraries, sizes, visited, library, name))
@@ -39,7 +39,7 @@ spec fn share_of_start(
 }
 
 proof fn start_by_library(libraries: [Library], sizes: [Sizes], program: Program) {
-  require is_order(program.order, libraries.size)
+  require is_library_list(program.order, libraries.size)
   claim start_cost(libraries, sizes, program) == range_list(0, libraries.size)
     .sum(library => share_of_start(libraries, sizes, program, library))
 
@@ -91,7 +91,7 @@ proof fn library_by_program(
 // One library's sizes change its own comparisons, and no other's.
 pub proof fn total_by_library(libraries: [Library], sizes: [Sizes], programs: [Program]) {
   require sizes.size == libraries.size,
-    every program in programs { is_order(program.order, libraries.size) }
+    every program in programs { is_library_list(program.order, libraries.size) }
   claim total_cost(libraries, sizes, programs) == range_list(0, libraries.size)
     .sum(library => library_cost(libraries, programs, library, sizes[library]))
 

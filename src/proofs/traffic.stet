@@ -44,7 +44,7 @@ spec fn is_traffic(exports: [Name], traffic: Traffic) -> Bool {
 
 // Where a name binds says whether it reaches a library, and whether it's found there.
 proof fn place_decides(libraries: [Library], order: [Size], place: Int, name: Name) {
-  require is_order(order, libraries.size), 0 <= place < order.size
+  require is_library_list(order, libraries.size), 0 <= place < order.size
 
   spec bound = binding(libraries, order, name) else order.size
   claim is_among(searched(libraries, order, name), order[place]) == (place <= bound)
