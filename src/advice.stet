@@ -9,8 +9,14 @@ import ./plan {
 import ./replay { Startup, are_bound }
 import ./sizes { Sizes }
 
-// Each list has one choice for each library.
-pub data Advice { budget: Int, today: List<Choice>, suggested: List<Choice> }
+// Each list has one choice for each library. `payers` has the libraries whose changes --min-saving
+// has kept only for the budget's sake.
+pub data Advice {
+  budget: Int,
+  today: List<Choice>,
+  suggested: List<Choice>,
+  payers: Set<Size> = Set(),
+}
 
 // A library whose sizes should change. If it shrinks, `added` is negative, and `saved` may be too.
 pub data Change { library: Size, added: Int, saved: Int }
@@ -50,6 +56,7 @@ pub fn advise(distribution: Manifest, startups: [Startup], limit: Size?) -> Advi
   }
 
   claim if succeeds { bytes_of(result.today) == today_bytes }
+  claim if succeeds { result.payers.is_empty() }
 
   // No library is starved, however little the listed programs use it.
   claim if succeeds {

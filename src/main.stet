@@ -93,9 +93,8 @@ fn run_audit(distribution: Manifest, options: AuditOptions) -> u8 {
 
   // So is the advice, which is for the budget that was asked for.
   claim before advise(_, _, limit) { limit == options.budget }
-  claim before report.suggestions(_, shown, min_saving) {
-    min_saving == options.min_saving
-      and last advise returned given
+  claim before report.suggestions(_, shown) {
+    last advise returned given
       and if options.min_saving is some(least) {
         shown == without_small_changes(given, least)
       } else {
@@ -104,14 +103,14 @@ fn run_audit(distribution: Manifest, options: AuditOptions) -> u8 {
   }
 
   // Whatever is left out, the rest keeps to the budget, and is no slower if today's sizes fit it.
-  claim before report.suggestions(_, shown, _) {
+  claim before report.suggestions(_, shown) {
     bytes_of(shown.suggested) <= shown.budget
       and (bytes_of(shown.today) > shown.budget
         or comparisons_of(shown.suggested) <= comparisons_of(shown.today))
   }
 
   claim if succeeds {
-    any report.suggestions(_, _, _) returned text { was_printed(text) }
+    any report.suggestions(_, _) returned text { was_printed(text) }
   }
 
   // The replay is at today's sizes.
@@ -141,7 +140,7 @@ fn run_audit(distribution: Manifest, options: AuditOptions) -> u8 {
   )
   print(report.missing_names(distribution, missing))
   print(report.hidden_definitions(distribution, hidden))
-  print(report.suggestions(distribution, advice, options.min_saving))
+  print(report.suggestions(distribution, advice))
   proof audit.clean_if_no_lines(distribution, missing, hidden)
   if missing.is_empty() and hidden.is_empty() { 0 } else { 1 }
 }

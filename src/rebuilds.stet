@@ -3,18 +3,15 @@ part proofs/rebuilds
 
 import ./advice { Advice, Change }
 import ./forecast { Choice }
-import ./plan { bytes_of, comparisons_of, total_bytes, total_comparisons }
+import ./plan { bytes_of, comparisons_of, total_bytes }
 
 pub type MinSaving = Int where it >= 0
 
-// A change is small if it saves fewer than `min_saving` comparisons. Libraries that shrink pay for
-// those that grow, so a small change stays if the budget can't be met without it. But if today's
-// sizes fit and paying would eat the saving, the large changes that add bytes go instead.
+// A change is small if it saves fewer than `min_saving` comparisons. The large ones are listed,
+// with as few small ones as will pay for their bytes. But if today's sizes fit and paying would eat
+// the saving, the list has just the large changes that add no bytes.
 pub fn without_small_changes(take advice: Advice, min_saving: MinSaving) -> Advice {
-  proved require advice.today.size == advice.suggested.size
-  proved require every at, new in advice.suggested {
-    if new.sizes == advice.today[at].sizes { new == advice.today[at] }
-  }
+  proved require is_consistent(advice)
 
   claim result.budget == advice.budget and result.today == advice.today
   claim result.suggested.size == advice.suggested.size
@@ -46,79 +43,108 @@ pub fn without_small_changes(take advice: Advice, min_saving: MinSaving) -> Advi
     result.suggested == only_large(advice, min_saving)
   }
 
-  // No small change stays that could be left out.
-  claim every at, pick in result.suggested {
-    if is_small(advice, at, min_saving) and pick != advice.today[at] {
-      bytes_of(result.suggested) - pick.bytes + advice.today[at].bytes > advice.budget
-    }
-  }
-
-  // Nor could fewer small changes pay for the same large ones.
+  // Fewer small changes couldn't pay for the same large ones.
   claim is_shortest(advice, min_saving, result.suggested)
 
-  large = advice.changes().filter(change => change.saved >= min_saving)
-  var draft = Draft(advice, large)
-  prove draft.picks == only_large(advice, min_saving)
-  draft.put_back(advice, min_saving)
-
-  saved = total_comparisons(advice.today) - total_comparisons(draft.picks)
-  if saved < min_saving and total_bytes(advice.today) <= advice.budget {
-    draft = Draft(advice, large.filter(change => change.added <= 0))
-    proof none_is_shortest(advice, min_saving, draft.picks)
-    proof large_add_up(advice.today, draft.picks, min_saving)
-    proof large_add_up(advice.today, only_large(advice, min_saving), min_saving)
-    proof no_larger(draft.picks, advice.today)
+  // The payers are just the small changes that stay.
+  claim every at, pick in result.suggested {
+    result.payers.has(at) == (is_small(advice, at, min_saving) and pick != advice.today[at])
   }
 
-  proof each_is_needed(advice, min_saving, draft.picks)
+  Split { large, offers } = split(advice, min_saving)
+  spare = advice.budget - total_bytes(advice.today)
+  payers = fewest_payers(offers, large.sum(change => change.added) - spare)
+  saved = large.sum(change => change.saved) + payers.sum(change => change.saved)
 
-  Advice { ..advice, suggested: draft.picks }
+  if spare >= 0 and saved < min_saving {
+    free = large.filter(change => change.added <= 0)
+
+    // These fit as today's sizes do, and each saves enough by itself.
+    proof free_list_is_right(advice, min_saving, large, free)
+    with_only(advice, free, [])
+  } else {
+    // These fit if the whole advice does, and no shorter list would.
+    proof paid_list_is_right(advice, min_saving, large, offers, payers)
+    with_only(advice, large, payers)
+  }
 }
 
-// The small changes that free bytes, most bytes first, and then largest saving first.
-fn payers(advice: Advice, min_saving: Int) -> List<Change> {
-  claim are_payers(advice, min_saving, result)
+// `offers` has the small changes that free bytes. The most bytes come first, then the largest
+// saving, and then the report's order, since the sort is stable.
+data Split { large: List<Change>, offers: List<Change> }
 
-  advice.changes()
-    .filter(change => change.saved < min_saving and change.added < 0)
-    .sorted_by(change => (change.added, -change.saved))
-}
-
-// Makes as few small changes as will meet the budget. Only the last needn't free the most bytes, so
-// it's the one that saves the most.
-fn Draft.put_back(edit self, advice: Advice, min_saving: Int) {
+fn split(advice: Advice, min_saving: Int) -> Split {
   proved require advice.today.size == advice.suggested.size
-  proved require @picks == only_large(advice, min_saving)
-  spec large = only_large(advice, min_saving)
-  claim has_same_large(advice, min_saving, @picks, large)
-  claim if old @bytes <= advice.budget { @picks == large }
-  claim if bytes_of(advice.suggested) <= advice.budget { @bytes <= advice.budget }
-  claim is_shortest(advice, min_saving, @picks)
+  claim are_large(advice, min_saving, result.large)
+  claim are_offers(advice, min_saving, result.offers)
 
-  changes = payers(advice, min_saving)
-  proof none_is_shortest(advice, min_saving, @picks)
-  for done, next in changes {
-    // A change is only added when no list of the present length fits.
-    invariant is_shortest(advice, min_saving, @picks)
-    invariant @bytes <= advice.budget or has_made(advice, min_saving, @picks, changes[..done])
+  changes = advice.changes()
+  Split {
+    large: changes.filter(change => is_large(change, min_saving)),
+    offers: changes
+      .filter(change => not is_large(change, min_saving) and change.added < 0)
+      .sorted_by(change => (change.added, -change.saved)),
+  }
+}
 
-    excess = @bytes - advice.budget
-    if excess <= 0 { return }
-    change = if -next.added < excess {
-      next
-    } else {
-      changes[done..].filter(each => -each.added >= excess).max_by(each => each.saved)
-        else panic("the next change frees enough")
+fn is_large(change: Change, min_saving: Int) -> Bool { change.saved >= min_saving }
+
+// Takes as few offers as will free `excess` bytes. Only the last needn't be the one that frees the
+// most.
+fn fewest_payers(offers: [Change], excess: Int) -> List<Change> {
+  claim are_fewest(offers, excess, result)
+
+  var payers = List<Change>(), owed = excess
+  if owed <= 0 { return payers }
+  for at, offer in offers {
+    invariant payers == offers[..at] and owed == excess + added_by(payers) and owed > 0
+    invariant at == 0 or excess + added_by(offers[..at - 1]) > 0
+
+    if -offer.added >= owed {
+      payers.push(last_payer(offers[at..], owed))
+      break
     }
 
-    spec before = @picks
-    proof needs_another(advice, min_saving, changes, done, before)
-    @pick(change.library, advice.suggested[change.library])
-    proof one_more(advice.today, before, change.library, advice.suggested[change.library])
+    payers.push(offer)
+    owed += offer.added
   }
 
-  prove if @bytes > advice.budget { @bytes <= bytes_of(advice.suggested) } by {
-    all_paid(advice, min_saving, changes, @picks)
+  payers
+}
+
+// Of the offers that free enough, it's the one that saves the most, and on a tie the one that frees
+// the most. `max_by` leaves any other tie to the first, and so to the report's order.
+fn last_payer(offers: [Change], owed: Int) -> Change {
+  claim offers.has(result) and -result.added >= owed
+
+  offers.filter(offer => -offer.added >= owed).max_by(offer => (offer.saved, -offer.added))
+    else panic("the first offer frees enough")
+}
+
+// Every other library keeps today's sizes.
+fn with_only(advice: Advice, large: [Change], payers: [Change]) -> Advice {
+  proved require advice.today.size == advice.suggested.size
+  claim result.budget == advice.budget and result.today == advice.today
+  claim result.suggested == picks_with(advice, large + payers)
+  claim every at: Size { result.payers.has(at) == lists(payers, at) }
+
+  changes = large + payers
+  var picks = copy advice.today
+  for done, change in changes {
+    invariant picks.size == advice.today.size and every at, pick in picks {
+      pick == if lists(changes[..done], at) { advice.suggested[at] } else { advice.today[at] }
+    }
+
+    picks[change.library] = advice.suggested[change.library]
+  }
+
+  Advice { ..advice, suggested: picks, payers: Set.of(payers.map(change => change.library)) }
+}
+
+// A library whose sizes don't change has today's figures.
+spec fn is_consistent(advice: Advice) -> Bool {
+  advice.today.size == advice.suggested.size and every at, new in advice.suggested {
+    if new.sizes == advice.today[at].sizes { new == advice.today[at] }
   }
 }
 
@@ -163,30 +189,9 @@ spec fn only_large(advice: Advice, min_saving: Int) -> List<Choice> {
   })
 }
 
-// A choice for each library, and the bytes that they take.
-type Draft { picks: List<Choice>, bytes: Int }
-  claim @bytes == bytes_of(@picks)
-
 // Today's sizes, with just these changes made.
-fn Draft.new(advice: Advice, changes: [Change]) -> Draft {
-  claim result.picks.size == advice.today.size
-  claim every at, pick in result.picks {
-    pick == if lists(changes, at) { advice.suggested[at] } else { advice.today[at] }
-  }
-
-  var draft = Draft { picks: advice.today, bytes: total_bytes(advice.today) }
-  for done, change in changes {
-    invariant every at, pick in draft.picks {
-      pick == if lists(changes[..done], at) { advice.suggested[at] } else { advice.today[at] }
-    }
-
-    draft.pick(change.library, advice.suggested[change.library])
-  }
-
-  draft
-}
-
-fn Draft.pick(edit self, library: Size, choice: Choice) {
-  @bytes += choice.bytes - @picks[library].bytes
-  @picks[library] = choice
+spec fn picks_with(advice: Advice, changes: [Change]) -> List<Choice> {
+  range_list(0, min(advice.today.size, advice.suggested.size)).map(at => {
+    if lists(changes, at) { advice.suggested[at] } else { advice.today[at] }
+  })
 }

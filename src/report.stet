@@ -106,17 +106,17 @@ fn whose<T>(distribution: Manifest, line: Line<T>, wanted: Import) -> Text {
   "{distribution.libraries[library].name} in {program}{more}"
 }
 
-// Any change that saves fewer than `min_saving` has only stayed in the advice for the budget's
-// sake.
-pub fn suggestions(distribution: Manifest, advice: Advice, min_saving: Int?) -> Text {
+pub fn suggestions(distribution: Manifest, advice: Advice) -> Text {
   var totals = Table.new(["", "bytes", "comparisons"], [:left, :right, :right])
   for (label, picks) in [("today", advice.today), ("suggested", advice.suggested)] {
     totals.add([label, total_bytes(picks).with_commas(), total_comparisons(picks).with_commas()])
   }
 
   changes = advice.changes()
+
+  // The last column is for a note, and its heading is blank.
   var table = Table.new(
-    ["saved", "bytes", "per byte", "library", "today", "suggested"],
+    ["saved", "bytes", "per byte", "library", "today", "suggested", ""],
     List.filled(3, Align.right),
   )
   for change in changes {
@@ -127,7 +127,7 @@ pub fn suggestions(distribution: Manifest, advice: Advice, min_saving: Int?) -> 
       distribution.libraries[change.library].name,
       "{advice.today[change.library].sizes}",
       "{advice.suggested[change.library].sizes}",
-      if min_saving is some(least) and change.saved < least { "needed for the budget" } else { "" },
+      if advice.payers.has(change.library) { "needed for the budget" } else { "" },
     ])
   }
 
