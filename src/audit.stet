@@ -1,8 +1,8 @@
 // Finds the imports that go wrong, and the names that cost the most to look up.
 import parallel
 import ./entries { Import }
-import ./findings { Findings, Line, reports }
-import ./loader { exporters, first_exporter_is_bound, imports_of }
+import ./findings { Line, gather, reports }
+import ./loader { candidates, first_exporter_is_bound, imports_of }
 import ./manifest { Manifest }
 import ./names { Name }
 import ./replay { Startup, all_imports, are_bound, are_built, hidden_by }
@@ -13,12 +13,6 @@ pub data Hidden { wanted: Import, bound: Size, hidden: List<Size> }
 
 // All the lookups of one name, by every program.
 pub data NameCost { name: Name, lookups: Int, comparisons: Int }
-
-// The libraries that the program loads and that export the name, in the program's order.
-spec fn candidates(distribution: Manifest, program: Int, name: Name) -> List<Size> {
-  listed = distribution.programs.get(program) else return []
-  exporters(distribution.libraries, listed.order, name)
-}
 
 // The program's own imports, and those of the libraries that it loads.
 spec fn imports(distribution: Manifest, program: Int) -> List<Import> {
@@ -96,37 +90,34 @@ pub fn missing_names(distribution: Manifest, startups: [Startup]) -> List<Line<I
   proved require are_bound(distribution.libraries, distribution.programs, startups)
   claim lists_missing(distribution, result)
 
-  var missing = Findings<Import>()
-  for program, startup in startups {
-    invariant every other: Size {
-      every each: Import {
-        reports(missing.lines, other, each)
-          == (other < program and is_missing(distribution, other, each))
-      }
-    }
+  by_program = parallel.filled_by(distribution.programs.size, program => {
+    missing_from(distribution, startups, program)
+  })
 
-    spec earlier = missing.lines
-    for at, wanted in all_imports(distribution.libraries, distribution.programs[program]) {
-      invariant every other: Size {
-        every each: Import {
-          reports(missing.lines, other, each)
-            == (reports(earlier, other, each)
-              or other == program
-                and imports(distribution, program)[..at].has(each)
-                and candidates(distribution, program, each.name).is_empty())
-        }
-      }
+  gather(by_program, wanted => wanted.importer)
+}
 
-      proof first_exporter_is_bound(
-        distribution.libraries,
-        distribution.programs[program].order,
-        wanted.name,
-      )
-      if startup.lookups[at].place is none { missing.add(program, wanted.importer, wanted) }
-    }
+fn missing_from(distribution: Manifest, startups: [Startup], program: Size) -> List<Import> {
+  require program < distribution.programs.size
+  proved require are_bound(distribution.libraries, distribution.programs, startups)
+  claim every wanted: Import {
+    result.has(wanted) == is_missing(distribution, program, wanted)
   }
 
-  missing.lines
+  spec order = distribution.programs[program].order
+  var found = List<Import>()
+  for at, wanted in all_imports(distribution.libraries, distribution.programs[program]) {
+    invariant every each: Import {
+      found.has(each)
+        == (imports(distribution, program)[..at].has(each)
+          and is_missing(distribution, program, each))
+    }
+
+    proof first_exporter_is_bound(distribution.libraries, order, wanted.name)
+    if startups[program].lookups[at].place is none { found.push(wanted) }
+  }
+
+  found
 }
 
 pub fn hidden_definitions(
@@ -142,30 +133,7 @@ pub fn hidden_definitions(
     hidden_from(distribution, sections, startups, program)
   })
 
-  var all = Findings<Hidden>()
-  for program, found in take by_program {
-    invariant every other: Size {
-      every each: Hidden {
-        reports(all.lines, other, each)
-          == (other < program and is_hidden(distribution, other, each))
-      }
-    }
-
-    spec earlier = all.lines
-    spec listed = found
-    for at, one in take found {
-      invariant every other: Size {
-        every each: Hidden {
-          reports(all.lines, other, each)
-            == (reports(earlier, other, each) or other == program and listed[..at].has(each))
-        }
-      }
-
-      all.add(program, one.wanted.importer, one)
-    }
-  }
-
-  all.lines
+  gather(by_program, found => found.wanted.importer)
 }
 
 fn hidden_from(

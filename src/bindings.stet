@@ -1,6 +1,6 @@
 // Works out what one library's imports bind to, across the programs that load it.
 import parallel
-import ./loader { exporters }
+import ./loader { candidates }
 import ./manifest { Manifest }
 import ./names { Name }
 import ./replay { are_built, bound_library }
@@ -68,6 +68,5 @@ spec fn loads(distribution: Manifest, program: Int, library: Int) -> Bool {
 }
 
 spec fn bound_in(distribution: Manifest, program: Int, name: Name) -> Size? {
-  listed = try distribution.programs.get(program)
-  exporters(distribution.libraries, listed.order, name).first()
+  candidates(distribution, program, name).first()
 }

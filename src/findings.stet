@@ -11,18 +11,55 @@ pub spec fn reports<T: Key>(lines: [Line<T>], program: Int, finding: T) -> Bool 
   }
 }
 
-pub type Findings<T: Key> {
-  pub readonly lines: List<Line<T>>,
+// `by_program` has each program's findings. `importer_of` says which library's import one is about,
+// or gives none for the program's own.
+pub fn gather<T: Key + Copy>(
+  take by_program: List<List<T>>,
+  importer_of: fn(T) -> Size?,
+) -> List<Line<T>> {
+  spec all = (old by_program)
+  claim every program: Size {
+    every finding: T {
+      reports(result, program, finding) == (program < all.size and all[program].has(finding))
+    }
+  }
+
+  var findings = Findings<T>()
+  for program, found in take by_program {
+    invariant every other: Size {
+      every each: T {
+        reports(findings.lines, other, each) == (other < program and all[other].has(each))
+      }
+    }
+
+    spec earlier = findings.lines
+    for at, finding in take found {
+      invariant every other: Size {
+        every each: T {
+          reports(findings.lines, other, each)
+            == (reports(earlier, other, each) or other == program and all[program][..at].has(each))
+        }
+      }
+
+      findings.add(program, importer_of(finding), finding)
+    }
+  }
+
+  findings.lines
+}
+
+type Findings<T: Key> {
+  lines: List<Line<T>>,
   shared: Map<T, Size>,  // The position of the line for each finding about a library's import.
 }
   claim every finding, position in @shared {
     position < @lines.size and @lines[position].finding == finding
   }
 
-pub fn Findings.new<T: Key>() -> Findings<T> { Findings { lines: [], shared: Map() } }
+fn Findings.new<T: Key>() -> Findings<T> { Findings { lines: [], shared: Map() } }
 
 // `importer` is none for a program's own import, which always gets a line to itself.
-pub fn Findings.add<T: Key + Copy>(edit self, program: Size, importer: Size?, take finding: T) {
+fn Findings.add<T: Key + Copy>(edit self, program: Size, importer: Size?, take finding: T) {
   // Merging loses nothing, and makes nothing up.
   claim every other: Size {
     every found: T {

@@ -2,6 +2,7 @@
 part proofs/loader
 
 import ./entries { Import, Library, Program, is_library_list }
+import ./manifest { Manifest }
 import ./names { Name }
 import ./sizes { BucketCount, Sizes, WordsLog2 }
 
@@ -32,6 +33,12 @@ pub spec fn binding(libraries: [Library], order: [Size], name: Name) -> Int? {
 // The libraries in `order` that export a name. The first is bound to, and hides the rest.
 pub spec fn exporters(libraries: [Library], order: [Size], name: Name) -> List<Size> {
   order.filter(library => exports(libraries, library, name))
+}
+
+// The same for the program at this position in a manifest.
+pub spec fn candidates(distribution: Manifest, program: Int, name: Name) -> List<Size> {
+  listed = distribution.programs.get(program) else return []
+  exporters(distribution.libraries, listed.order, name)
 }
 
 pub proof fn first_exporter_is_bound(libraries: [Library], order: [Size], name: Name) {
