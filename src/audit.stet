@@ -104,7 +104,6 @@ fn missing_from(distribution: Manifest, startups: [Startup], program: Size) -> L
     result.has(wanted) == is_missing(distribution, program, wanted)
   }
 
-  spec order = distribution.programs[program].order
   var found = List<Import>()
   for at, wanted in all_imports(distribution.libraries, distribution.programs[program]) {
     invariant every each: Import {
@@ -113,7 +112,6 @@ fn missing_from(distribution: Manifest, startups: [Startup], program: Size) -> L
           and is_missing(distribution, program, each))
     }
 
-    proof first_exporter_is_bound(distribution.libraries, order, wanted.name)
     if startups[program].lookups[at].place is none { found.push(wanted) }
   }
 

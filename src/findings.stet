@@ -26,12 +26,6 @@ pub fn gather<T: Key + Copy>(
 
   var findings = Findings<T>()
   for program, found in take by_program {
-    invariant every other: Size {
-      every each: T {
-        reports(findings.lines, other, each) == (other < program and all[other].has(each))
-      }
-    }
-
     spec earlier = findings.lines
     for at, finding in take found {
       invariant every other: Size {

@@ -98,7 +98,6 @@ fn fewest_payers(offers: [Change], excess: Int) -> List<Change> {
   if owed <= 0 { return payers }
   for at, offer in offers {
     invariant payers == offers[..at] and owed == excess + added_by(payers) and owed > 0
-    invariant at == 0 or excess + added_by(offers[..at - 1]) > 0
 
     if -offer.added >= owed {
       payers.push(last_payer(offers[at..], owed))

@@ -111,7 +111,6 @@ proof fn free_list_is_right(advice: Advice, min_saving: Int, large: [Change], fr
 
   changes_add_up(advice, free)
   large_are_listed(advice, min_saving, large)
-  large_add_up(large, min_saving)
   large_add_up(free, min_saving)
   none_is_shortest(advice, min_saving, picks)
 }
