@@ -147,6 +147,7 @@ spec fn is_consistent(advice: Advice) -> Bool {
   }
 }
 
+// This is kept apart from `is_large`, so that one slip can't change both the code and its claims.
 spec fn is_small(advice: Advice, library: Int, min_saving: Int) -> Bool {
   advice.today.get(library) is some(current)
     and advice.suggested.get(library) is some(new)

@@ -1,8 +1,10 @@
 // Why each of the two lists that `without_small_changes` can give keeps its claims.
 //
 // - Both rest on `changes_add_up`: a list's bytes and saving are the sums of its rows'.
-// - The large changes that add no bytes fit if today's sizes do, and any one of them saves enough.
-// - Taking the offers that free the most bytes gives the shortest list, by `needs_another`.
+// - `free_list_is_right`: the large changes that add no bytes fit if today's sizes do. By
+//   `large_add_up`, they save enough together, since each does.
+// - `paid_list_is_right`: by `needs_another`, taking the offers that free the most bytes gives the
+//   shortest list. By `all_paid`, it fits if the whole advice does.
 //
 // Last, `each_is_needed` draws a consequence of being the shortest.
 part of rebuilds
